@@ -1,0 +1,55 @@
+// Terms with whole-number coefficients of any size, and sums of them.
+import big
+import sorted
+
+pub type Power = Int where it >= 0
+
+// The power of each symbol, from the hardest symbol to the simplest. So `a < b` says that a is the
+// simpler of two monomials.
+pub type Monomial = List<Power>
+
+pub data Term { coefficient: big.Integer, monomial: Monomial }
+
+// A sum in which like terms are combined, and those that cancel are left out.
+pub type Polynomial { coefficients: sorted.SortedMap<Monomial, big.Integer> }
+  claim @coefficients.is_valid()
+
+pub fn Polynomial.new() -> Polynomial {
+  claim result.is_empty()
+
+  Polynomial { coefficients: sorted.SortedMap.new() }
+}
+
+pub fn Polynomial.is_empty(self) -> Bool { @coefficients.is_empty() }
+
+pub spec fn Polynomial.coefficient(self, monomial: Monomial) -> Int {
+  if @coefficients.get(monomial) is some(coefficient) { coefficient.value() } else { 0 }
+}
+
+pub fn Polynomial.add(edit self, term: Term) {
+  claim @coefficient(term.monomial)
+    == (old self).coefficient(term.monomial) + term.coefficient.value()
+  claim every other: Monomial {
+    other == term.monomial or @coefficient(other) == (old self).coefficient(other)
+  }
+
+  total = match @coefficients.remove(term.monomial) {
+    some(earlier) => earlier.add(term.coefficient)
+    none => term.coefficient
+  }
+
+  if not total.is_zero() { _ = @coefficients.put(term.monomial, total) }
+}
+
+pub fn Polynomial.take_hardest(edit self) -> Term? {
+  claim (result is none) == (old self).is_empty()
+  claim if result is none { @is_empty() }
+
+  hardest = try @coefficients.pop_last()
+  Term { coefficient: hardest.value, monomial: hardest.key }
+}
+
+// Lists the terms from the hardest to the simplest.
+pub fn Polynomial.terms(self) -> List<Term> {
+  @coefficients.iter().descending().map((monomial, coefficient) => Term { coefficient, monomial })
+}
