@@ -68,6 +68,7 @@ fn read_rule(edit scanner: scan.Scanner, symbols: Set<Text>) -> Rule {
     )
   }
 
+  // allow(slow-guard): it runs once for each rule that's read.
   Rule { pattern, replacement }
 }
 

@@ -1,0 +1,63 @@
+// Numbers the terms that a worker sends, and resends each until its receipt comes.
+import ./terms { Term }
+
+pub data Letter { to: Size, number: Size, term: Term }
+
+type Due { tick: Int, to: Size, number: Size }
+
+Due is Ordered
+
+pub type Outbox {
+  pub readonly sent_to: List<Size>,
+  pub readonly sent: Int = 0,
+  pub readonly unconfirmed: Map<(Size, Size), Term> = Map(),  // by receiver and number
+  schedule: Heap<Due> = Heap(),
+}
+  claim @sent == @sent_to.sum()
+  claim every key, _ in @unconfirmed { key.0 < @sent_to.size and key.1 < @sent_to[key.0] }
+
+pub fn Outbox.new(workers: Size) -> Outbox {
+  claim result.sent_to.size == workers and result.sent == 0
+  claim every count in result.sent_to { count == 0 }
+
+  Outbox { sent_to: List.filled(workers, Size(0)) }
+}
+
+// A term is counted here, once, however often it's transmitted later.
+pub fn Outbox.post(edit self, to: Size, take term: Term, now: Int) {
+  require to < @sent_to.size
+  claim @sent == old @sent + 1
+  claim @sent_to == (old @sent_to).with_item_at(to, (old @sent_to)[to] + 1)
+
+  // It gets a number of its own, and no earlier term's number changes its meaning.
+  claim @unconfirmed.get((to, (old @sent_to)[to])) == old term
+  claim every key, earlier in old @unconfirmed { @unconfirmed.get(key) == earlier }
+
+  number = @sent_to[to]
+  @sent_to[to] += 1
+  @sent += 1
+  @unconfirmed[(to, number)] = term
+  @schedule.push(Due { tick: now, to, number }, (a, b) => a < b)
+}
+
+pub fn Outbox.confirm(edit self, to: Size, number: Size) {
+  claim @sent == old @sent and @sent_to == old @sent_to
+
+  _ = @unconfirmed.swap_remove((to, number))
+}
+
+// Returns a letter that's due to be sent or resent, and schedules its next try.
+pub fn Outbox.next_letter(edit self, now: Int, resend_at: Int) -> Letter? {
+  claim @sent == old @sent and @sent_to == old @sent_to and @unconfirmed == old @unconfirmed
+  claim if result is some(letter) { @unconfirmed.get((letter.to, letter.number)) == letter.term }
+
+  while @schedule.peek() is some(first) and first.tick <= now {
+    due = @schedule.pop((a, b) => a < b) else panic("it has a first item")
+    if @unconfirmed.get((due.to, due.number)) is some(term) {
+      @schedule.push(Due { ..due, tick: resend_at }, (a, b) => a < b)
+      return Letter { to: due.to, number: due.number, term }
+    }
+  }
+
+  none
+}
