@@ -1,0 +1,80 @@
+// Safra's token, and what each worker does with it. The token visits the workers from the last to
+// the first.
+//
+// In the textbook's version, a worker turns black when it receives a term, and the token turns it
+// white again. That's unsafe once tokens are replaced, because an old token that's still traveling
+// could wipe a mark that its replacement needs to see. So here nothing is wiped. A worker remembers
+// how recently it was woken, and each token says how far back to look.
+
+pub data Token {
+  round: Size,
+  since: Size,      // a round that had visited every worker before this one began, or 0
+  unvisited: Size,  // the workers below this number have yet to see it
+  sent: Int = 0,    // by the workers that it has visited
+  received: Int = 0,
+  woken: List<Size> = [],  // those of them that received a term after round `since` had passed
+}
+
+// Whether the token has been all the way around, and shows that no work is left.
+pub fn Token.is_conclusive(self) -> Bool {
+  @unvisited == 0 and @sent == @received and @woken.is_empty()
+}
+
+pub type Station {
+  pub readonly last_round: Size = 0,       // the latest round that has passed this worker
+  pub readonly woken_after: Size? = none,  // what `last_round` was when its latest term came
+  pub readonly held: Token? = none,        // waiting for this worker to be idle
+  pub readonly outgoing: Token? = none,    // sent on, with no receipt yet
+  resend_at: Int = 0,
+}
+  claim if @held is some(token) { token.round > @last_round and token.unvisited > 0 }
+  claim if @outgoing is some(token) { token.unvisited > 0 }
+  claim if @woken_after is some(round) { round <= @last_round }
+
+pub fn Station.new() -> Station { Station {} }
+
+pub fn Station.note_term(edit self) { @woken_after = @last_round }
+
+pub fn Station.was_woken_since(self, round: Size) -> Bool {
+  @woken_after is some(after) and after >= round
+}
+
+// Ignores a repeat, and a token that a newer one has overtaken.
+pub fn Station.hold(edit self, take token: Token) {
+  require token.unvisited > 0
+
+  if token.round > (@held?.round else @last_round) { @held = token }
+}
+
+pub fn Station.lose_token(edit self) { @held = none }
+
+// Adds an idle worker's counts and recent activity to the token that it holds, and gives that up.
+pub fn Station.stamp(edit self, sent: Int, received: Int) -> Token? {
+  var token = try @held.take()
+  token.unvisited -= 1
+  token.sent += sent
+  token.received += received
+  if @was_woken_since(token.since) { token.woken.push(token.unvisited) }
+  @last_round = token.round
+  token
+}
+
+// An earlier token that's still waiting for its receipt has been replaced, so it's given up.
+pub fn Station.send(edit self, take token: Token, now: Int) {
+  require token.unvisited > 0
+
+  @outgoing = token
+  @resend_at = now
+}
+
+pub fn Station.confirm(edit self, round: Size) {
+  if @outgoing?.round == round { @outgoing = none }
+}
+
+// Returns the token if it's due to be sent or resent, and schedules its next try. If only timeouts
+// made up for lost packets, a token would almost never get around a large ring.
+pub fn Station.next_token(edit self, now: Int, resend_at: Int) -> Token? {
+  if @outgoing is none or now < @resend_at { return none }
+  @resend_at = resend_at
+  @outgoing
+}
