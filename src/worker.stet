@@ -1,0 +1,139 @@
+// The rules that each worker follows. A worker sees only its own state and the packets that reach
+// it, and whoever drives it may call its methods in any order.
+import ./inbox { Inbox }
+import ./leader { Leader }
+import ./outbox { Outbox }
+import ./rewriting { Rule }
+import ./station { Station, Token }
+import ./terms { Polynomial, Term }
+
+pub data Packet { from: Size, to: Size, body: Body }
+
+// A receipt only stops the resending. It says nothing about whether any work has been done.
+pub type Body =
+  | term(number: Size, term: Term)
+  | term_receipt(number: Size)
+  | token(Token)
+  | token_receipt(round: Size)
+
+pub type Worker {
+  pub readonly id: Size,
+  pub readonly pending: Polynomial,  // terms that it has yet to look at
+  pub readonly settled: Polynomial,  // terms that no rule matches
+  pub readonly inbox: Inbox,
+  pub readonly outbox: Outbox,
+  pub readonly station: Station,
+  pub readonly leader: Leader?,
+}
+  claim @id < @inbox.from.size == @outbox.sent_to.size
+  claim (@leader is not none) == (@id == 0)
+
+// `share` is the part of the formula that this worker is responsible for.
+pub fn Worker.new(id: Size, workers: Size, take share: Polynomial, timeout: Int) -> Worker {
+  require id < workers
+
+  var station = Station()
+  if id == 0 {
+    station.send(Token { round: 1, since: 0, unvisited: workers }, 0)
+  }
+
+  Worker {
+    id,
+    pending: share,
+    settled: Polynomial(),
+    inbox: Inbox(workers),
+    outbox: Outbox(workers),
+    station,
+    leader: if id == 0 { Leader(timeout) } else { none },
+  }
+}
+
+pub fn Worker.ring_size(self) -> Size { @inbox.from.size }
+
+pub fn Worker.is_idle(self) -> Bool { @pending.is_empty() }
+
+// Returns the receipt for a term or a token. A repeat gets one too, since the first may be lost.
+pub fn Worker.receive(edit self, take packet: Packet) -> Packet? {
+  require packet.from < @ring_size()
+
+  sender = packet.from
+  match take packet.body {
+    :term(number, term) => {
+      @receive_term(sender, number, term)
+      return Packet { from: @id, to: sender, body: :term_receipt(number) }
+    }
+    :token(token) => {
+      round = token.round
+      @station.hold(token)
+      return Packet { from: @id, to: sender, body: :token_receipt(round) }
+    }
+    :term_receipt(number) => @outbox.confirm(sender, number)
+    :token_receipt(round) => @station.confirm(round)
+  }
+
+  none
+}
+
+fn Worker.receive_term(edit self, sender: Size, number: Size, term: Term) {
+  require sender < @ring_size()
+
+  if @inbox.accept(sender, number) {
+    @pending.add(term)
+    @station.note_term()
+  }
+}
+
+// Rewrites one term, and sends each part to its owner. The hardest goes first, which gives the
+// simpler ones time to meet their like terms.
+pub fn Worker.work(edit self, rules: [Rule], now: Int) {
+  term = @pending.take_hardest() else return
+  rewritten = rewriting.rewrite(rules, term) catch e {
+    @pending.add(term)  // The worker mustn't pass for idle.
+    fail e
+  }
+
+  parts = take rewritten else {
+    @settled.add(term)
+    return
+  }
+
+  for part in take parts {
+    owner = rewriting.owner(part.monomial, @ring_size())
+    if owner == @id { @pending.add(part) } else { @outbox.post(owner, part, now) }
+  }
+}
+
+// An active worker keeps the token until it's idle.
+pub fn Worker.pass_token(edit self, now: Int) {
+  if not @is_idle() { return }
+  token = @station.stamp(@outbox.sent, @inbox.received) else return
+  if edit @leader is some(leader) {
+    if leader.judge(token, now) { start_round(edit @station, leader, @inbox.from.size, now) }
+  } else {
+    @station.send(token, now)
+  }
+}
+
+pub fn Worker.check_timeout(edit self, now: Int) {
+  edit leader = @leader else return
+  if @station.held?.round == leader.round() { return }  // It's home, and only waits for our work.
+  if leader.check_timeout(now) { start_round(edit @station, leader, @inbox.from.size, now) }
+}
+
+// The leader is the last stop, so a round that has passed it has passed every worker.
+fn start_round(edit station: Station, leader: Leader, workers: Size, now: Int) {
+  station.send(Token { round: leader.round(), since: station.last_round, unvisited: workers }, now)
+}
+
+// Returns the next packet that's due. Unless its receipt comes, it's due again at `resend_at`.
+pub fn Worker.transmit(edit self, now: Int, resend_at: Int) -> Packet? {
+  if @station.next_token(now, resend_at) is some(token) {
+    return Packet { from: @id, to: token.unvisited - 1, body: :token(token) }
+  }
+
+  letter = try @outbox.next_letter(now, resend_at)
+  Packet { from: @id, to: letter.to, body: :term(letter.number, letter.term) }
+}
+
+// A worker that goes down loses the token that it holds, and keeps everything else.
+pub fn Worker.crash(edit self) { @station.lose_token() }

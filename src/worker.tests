@@ -1,0 +1,85 @@
+import ./helpers { term }
+import ./terms { Power }
+
+fn worker_with(id: Size, workers: Size, share: [Term]) -> Worker {
+  var sum = Polynomial()
+  for part in share { sum.add(part) }
+  Worker(id, workers, sum, timeout: 100)
+}
+
+fn Worker.next_packet(edit self, now: Int = 0) -> Packet? { @transmit(now, resend_at: now + 1000) }
+
+fn token_packet(token: Token) -> Packet {
+  Packet { from: 0, to: token.unvisited - 1, body: :token(token) }
+}
+
+test "a repeated term gets another receipt, and changes nothing else" {
+  var worker = worker_with(1, 2, [])
+  packet = Packet { from: 0, to: 1, body: :term(0, term(5, [1])) }
+  for _ in 0..3 {
+    expect worker.receive(packet) == Packet { from: 1, to: 0, body: :term_receipt(0) }
+  }
+
+  expect worker.pending.terms() == [term(5, [1])] and worker.inbox.received == 1
+
+  worker.work([], 0)
+  _ = worker.receive(packet)
+  expect worker.is_idle() and worker.settled.terms() == [term(5, [1])]
+}
+
+test "each part of a rewritten term goes to its owner" {
+  parts = List.filled_by(9, power => term(1, [Power(power)]))
+  var worker = worker_with(1, 3, [term(1, [9])]), sent = List<Term>()
+  worker.work([Rule { pattern: [9], replacement: parts }], 0)
+  while worker.next_packet() is some(packet) {
+    :term(_, part) = packet.body else panic("worker 1 has no token")
+    expect packet.to == rewriting.owner(part.monomial, 3) and packet.to != 1
+    sent.push(part)
+  }
+
+  expect worker.pending.terms().all(part => rewriting.owner(part.monomial, 3) == 1)
+  expect (sent + worker.pending.terms()).sorted_by(part => part.monomial[0]) == parts
+  expect worker.outbox.sent == sent.size
+}
+
+test "a worker that can't rewrite a term stays active" {
+  var worker = worker_with(0, 1, [term(1, [1, Int.max_value()])])
+  rule = Rule { pattern: [1, 0], replacement: [term(1, [0, 1])] }
+  expect worker.work([rule], 0) fails rewriting.PowerTooLarge {}
+  expect not worker.is_idle()
+}
+
+test "an active worker keeps the token until it's idle" {
+  var worker = worker_with(1, 2, [term(1, [1])])
+  _ = worker.receive(token_packet(Token { round: 1, since: 0, unvisited: 2 }))
+  worker.pass_token(0)
+  expect worker.next_packet() is none
+
+  worker.work([], 0)
+  worker.pass_token(0)
+  expect worker.next_packet()
+    == Packet { from: 1, to: 0, body: :token(Token { round: 1, since: 0, unvisited: 1 }) }
+}
+
+test "the leader starts a round that looks back to the last one that came home" {
+  var worker = worker_with(0, 3, [])
+  expect worker.next_packet() == token_packet(Token { round: 1, since: 0, unvisited: 3 })
+
+  _ = worker.receive(token_packet(Token { round: 1, since: 0, unvisited: 1, sent: 1 }))
+  worker.pass_token(9)
+  expect worker.next_packet(9) == token_packet(Token { round: 2, since: 1, unvisited: 3 })
+
+  worker.check_timeout(109)
+  expect worker.next_packet(109) == token_packet(Token { round: 3, since: 1, unvisited: 3 })
+}
+
+test "a busy leader doesn't replace the token in its hand, unless a crash loses it" {
+  var worker = worker_with(0, 1, [term(1, [1])])
+  _ = worker.receive(worker.next_packet() else panic("round 1 has started"))
+  worker.check_timeout(500)
+  expect worker.leader?.round() == 1
+
+  worker.crash()
+  worker.check_timeout(500)
+  expect worker.leader?.round() == 2
+}
