@@ -1,0 +1,152 @@
+// Drives a cluster one tick at a time over an unreliable network. A seed repeats its run exactly.
+import random
+import ./cluster { Cluster, PacketId }
+import ./problem { Problem }
+
+// Every pair of workers has its own counts, so memory grows with the square of this.
+pub type WorkerCount = Int where 1 <= it <= 1000
+pub type Delay = u32 where it >= 1
+
+// If every packet were lost, no run could end.
+pub type LossPercent = Int where 0 <= it <= 99
+pub type Percent = Int where 0 <= it <= 100
+
+// The worker does nothing and receives nothing from tick `from`, and is back at tick `until`.
+pub data Outage { worker: Size, from: Int, until: Int }
+
+pub data Conditions {
+  workers: WorkerCount,
+  seed: u64 = 1,
+  loss: LossPercent = 0,
+  duplicates: Percent = 0,
+  max_delay: Delay = 1,
+  outages: List<Outage> = [],
+  timeout: Delay? = none,  // for the first token
+}
+
+// Where a token was when it was replaced. The leader can't know this, but the simulation can.
+pub type Whereabouts = held_by(Size) | lost_by(Size) | waiting_for(Size) | on_its_way_to(Size)
+
+pub data Traffic { packets: Int = 0, lost: Int = 0, duplicated: Int = 0, repeated_terms: Int = 0 }
+
+pub type Simulation {
+  pub readonly cluster: Cluster,
+  pub readonly now: Int = 0,
+  pub readonly traffic: Traffic = Traffic {},
+  pub readonly overdue: Map<Size, Whereabouts> = Map(),  // by round
+  conditions: Conditions,
+  rng: random.Rng,
+  arrivals: Heap<(Int, PacketId)> = Heap(),  // by tick
+  lost_tokens: Map<Size, Size> = Map(),      // the last worker to crash with each round's token
+}
+
+pub fn Simulation.new(given: Problem, take conditions: Conditions) -> Simulation {
+  slowest_lap = conditions.workers * conditions.max_delay
+  Simulation {
+    cluster: Cluster(
+      given.rules,
+      given.formula,
+      conditions.workers,
+      if conditions.timeout is some(ticks) { Int(ticks) } else { 4 * slowest_lap },
+    ),
+    rng: random.new(conditions.seed),
+    conditions,
+  }
+}
+
+// Runs until the leader announces completion, or until `max_ticks` have passed.
+pub fn Simulation.run(edit self, max_ticks: Int? = none) {
+  while @cluster.leader().announcement is none and @now != max_ticks { @tick() }
+}
+
+// In one tick, each worker that's up takes in what has arrived, rewrites one term, and sends all
+// that's due.
+pub fn Simulation.tick(edit self) {
+  for worker in @conditions.outages
+      .filter(outage => outage.from == @now)
+      .map(outage => outage.worker) {
+    @crash(worker)
+  }
+
+  @deliver_arrivals()
+  for worker in 0..@conditions.workers {
+    if @is_down(worker) { continue }
+    _ = @cluster.act(worker, :work, @now)
+    _ = @cluster.act(worker, :pass_token, @now)
+  }
+
+  if not @is_down(0) { @check_timeout() }
+
+  // A receipt that isn't lost is back by then, so nothing is resent without cause.
+  resend_at = @now + 2 * Int(@conditions.max_delay)
+  for worker in 0..@conditions.workers {
+    if @is_down(worker) { continue }
+    while @cluster.act(worker, :transmit(resend_at), @now) is some(id) { @carry(id) }
+  }
+
+  @now += 1
+}
+
+fn Simulation.is_down(self, worker: Size) -> Bool {
+  @conditions.outages.any(outage => outage.worker == worker and outage.from <= @now < outage.until)
+}
+
+fn Simulation.crash(edit self, worker: Size) {
+  if @cluster.workers[worker].station.held is some(token) { @lost_tokens[token.round] = worker }
+  _ = @cluster.act(worker, :crash, @now)
+}
+
+// Decides the fate of a packet that has just been sent.
+fn Simulation.carry(edit self, id: PacketId) {
+  @traffic.packets += 1
+  if @rng.below(100) < @conditions.loss {
+    @lose(id)
+    return
+  }
+
+  @schedule(id)
+  if @rng.below(100) < @conditions.duplicates {
+    @traffic.duplicated += 1
+    @schedule(@cluster.duplicate(id))
+  }
+}
+
+fn Simulation.lose(edit self, id: PacketId) {
+  @traffic.lost += 1
+  @cluster.lose(id)
+}
+
+fn Simulation.schedule(edit self, id: PacketId) {
+  @arrivals.push((@now + @rng.between(1, @conditions.max_delay), id), (a, b) => a < b)
+}
+
+fn Simulation.deliver_arrivals(edit self) {
+  while @arrivals.peek() is some(next) and next.0 <= @now {
+    (_, id) = @arrivals.pop((a, b) => a < b) else panic("it has a first item")
+    if @is_down(@cluster.wire[id].to) { @lose(id) } else { @deliver(id) }
+  }
+}
+
+fn Simulation.deliver(edit self, id: PacketId) {
+  receiver = @cluster.wire[id].to
+  is_term = @cluster.wire[id].body is :term(_, _)
+  received = @cluster.workers[receiver].inbox.received
+  if @cluster.deliver(id) is some(receipt) { @carry(receipt) }
+  if is_term and @cluster.workers[receiver].inbox.received == received {
+    @traffic.repeated_terms += 1
+  }
+}
+
+fn Simulation.check_timeout(edit self) {
+  round = @cluster.leader().round()
+  _ = @cluster.act(0, :check_timeout, @now)
+  if @cluster.leader().round() != round { @overdue[round] = @find_token(round) }
+}
+
+fn Simulation.find_token(self, round: Size) -> Whereabouts {
+  next_stop = @cluster.workers.find_last_where(member => member.station.last_round < round)
+    else panic("a round that timed out hasn't passed the leader")
+  if @cluster.workers[next_stop].station.held?.round == round { return :held_by(next_stop) }
+  if @lost_tokens.get(round) == next_stop { return :lost_by(next_stop) }
+  if @is_down(next_stop) { :waiting_for(next_stop) } else { :on_its_way_to(next_stop) }
+}

@@ -1,0 +1,81 @@
+import ./model
+import ./rewriting
+
+type FewWorkers = Int where 1 <= it <= 6
+type ShortDelay = u32 where 1 <= it <= 12
+type ShortTimeout = u32 where 1 <= it <= 100
+
+fn run_to_end(text: Str, conditions: Conditions) -> Simulation {
+  var simulation = Simulation(problem.parse(text), conditions)
+  simulation.run(max_ticks: 1_000_000)
+  expect simulation.cluster.leader().announcement is not none
+  simulation
+}
+
+const binomial = "symbols a b c\nrule a -> b - c\nformula a^8"
+
+test "under any faults, a run ends with the model's answer" (
+  seed: u64,
+  workers: FewWorkers,
+  loss: LossPercent,
+  duplicates: Percent,
+  max_delay: ShortDelay,
+  timeout: ShortTimeout?,
+  down: [(u8, u8, u8); 2],
+) {
+  var rng = random.new(seed)
+  given = model.random_problem(edit rng)
+  outages = down.map(((worker, from, ticks)) => {
+    Outage { worker: worker % workers, from, until: Int(from) + ticks + 1 }
+  })
+
+  conditions = Conditions { workers, seed, loss, duplicates, max_delay, outages, timeout }
+  var simulation = Simulation(given, conditions)
+  simulation.run(max_ticks: 1_000_000)
+
+  announced = simulation.cluster.leader().announcement else panic("it never announced")
+  expect simulation.cluster.settled() == model.answer(given)
+  expect announced.token.sent == simulation.cluster.workers.sum(member => member.outbox.sent)
+  for round in simulation.cluster.leader().earlier {
+    match round.ending {
+      :returned(token) => expect token.sent != token.received or token.woken != []
+      :timed_out => expect simulation.overdue.has(round.number)
+    }
+  }
+}
+
+test "without faults, nothing is resent" {
+  simulation = run_to_end(binomial, Conditions { workers: 4, max_delay: each(1, 7) })
+  expect simulation.traffic.repeated_terms == 0 and simulation.traffic.lost == 0
+}
+
+test "faults change the traffic, and not the answer" {
+  faulty = run_to_end(binomial, Conditions { workers: 4, loss: 30, duplicates: 30, max_delay: 9 })
+  expect faulty.traffic.lost > 0 and faulty.traffic.duplicated > 0
+  expect faulty.traffic.repeated_terms > 0
+  expect faulty.cluster.settled() == model.answer(problem.parse(binomial))
+}
+
+test "a token gets around a large ring that loses half its packets" {
+  _ = run_to_end(binomial, Conditions { workers: 40, loss: 50 })
+}
+
+// Ten terms that all belong to worker 1 of two, and keep it busy until tick 9.
+const busy_worker_1 = "symbols a\nformula {busy_terms()}"
+
+fn busy_terms() -> Text {
+  powers = List.filled_by(100, power => power).filter(power => rewriting.owner([power], 2) == 1)
+  powers.first_items(10).map(power => "a^{power}").join(" + ")
+}
+
+fn first_token_at_timeout(take outages: List<Outage>, timeout: Delay) -> Whereabouts? {
+  run_to_end(busy_worker_1, Conditions { workers: 2, outages, timeout }).overdue.get(1)
+}
+
+test "a replaced token's whereabouts are recorded" {
+  expect first_token_at_timeout([], 5) == :held_by(1)
+  expect first_token_at_timeout([], 9) == :on_its_way_to(0)
+  expect first_token_at_timeout([], 10) is none
+  expect first_token_at_timeout([Outage { worker: 1, from: 3, until: 4 }], 50) == :lost_by(1)
+  expect first_token_at_timeout([Outage { worker: 1, from: 0, until: 60 }], 50) == :waiting_for(1)
+}
