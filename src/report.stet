@@ -1,0 +1,90 @@
+// Words the result of a run.
+import ./leader { Homecoming, Round }
+import ./problem
+import ./simulation { Simulation, Whereabouts }
+import ./station { Token }
+import ./terms { Term }
+
+// Coefficients are shown only after an announcement, since until then they could still change.
+pub fn describe(run: Simulation, symbols: [Text]) -> Text {
+  head = run.cluster.leader()
+  var text = ""
+  for round in head.earlier {
+    text.add("{heading(round.number, round.started_at, round.ended_at)}: {reason(round, run)}\n")
+  }
+
+  if head.announcement is some(announced) {
+    counted = announced.token.sent.with_noun("term", "terms")
+    text.add("{heading(head.round(), head.started_at, announced.tick)}: ")
+    text.add("finished: {counted} sent and received, and nobody was woken\n")
+    text.add("\n{coefficients(run.cluster.settled(), symbols)}")
+  } else {
+    text.add("Round {head.round()}, from tick {head.started_at}: the run was stopped first\n")
+  }
+
+  text + "\n" + network(run.traffic)
+}
+
+fn heading(round: Size, from: Int, to: Int) -> Text { "Round {round}, ticks {from}-{to}" }
+
+fn reason(round: Round, run: Simulation) -> Text {
+  match round.ending {
+    :returned(token) => "inconclusive: {doubts(token).join("; ")}"
+    :timed_out => {
+      replaced = "timed out: the token {whereabouts(run.overdue[round.number])}"
+      late = run.cluster.leader().late.get(round.number) else return replaced
+      "{replaced}; {late_return(late)}"
+    }
+  }
+}
+
+fn doubts(token: Token) -> List<Text> {
+  var found = List<Text>()
+  if token.sent != token.received {
+    sent = token.sent.with_noun("term", "terms")
+    found.push("counted {sent} sent but {token.received.with_commas()} received")
+  }
+
+  if not token.woken.is_empty() {
+    numbers = token.woken.sorted().map(worker => "{worker}").join(", ")
+    who = if token.woken.size == 1 { "worker {numbers} was" } else { "workers {numbers} were" }
+    since = if token.since == 0 { "the start" } else { "round {token.since}" }
+    found.push("{who} woken since {since}")
+  }
+
+  found
+}
+
+fn whereabouts(place: Whereabouts) -> Text {
+  match place {
+    :held_by(worker) => "was held by worker {worker}, which was busy"
+    :lost_by(worker) => "was lost when worker {worker} went down"
+    :waiting_for(worker) => "was waiting for worker {worker}, which was down"
+    :on_its_way_to(worker) => "was on its way to worker {worker}"
+  }
+}
+
+fn late_return(late: Homecoming) -> Text {
+  looks = if late.token.is_conclusive() { " looking conclusive," } else { "" }
+  "it came back at tick {late.tick}{looks} and was ignored"
+}
+
+fn coefficients(answer: [Term], symbols: [Text]) -> Text {
+  if answer.is_empty() { return "Final coefficients: none, since the formula is 0\n" }
+
+  numbers = answer.map(term => "{term.coefficient}")
+  width = numbers.map(number => number.size).max() else panic("there's a term")
+  var text = "Final coefficients:\n"
+  for at, term in answer {
+    text.add("  {numbers[at].pad_start(width)}  {problem.monomial_text(term.monomial, symbols)}\n")
+  }
+
+  text
+}
+
+fn network(traffic: simulation.Traffic) -> Text {
+  sent = "{traffic.packets.with_noun("packet", "packets")} sent"
+  faults = "{traffic.duplicated.with_commas()} duplicated, {traffic.lost.with_commas()} lost"
+  repeats = traffic.repeated_terms.with_noun("repeated term", "repeated terms")
+  "Network: {sent}, {faults}; {repeats} ignored\n"
+}
