@@ -37,7 +37,7 @@ pub fn Cluster.act(edit self, at: Size, action: Action, now: Int) -> PacketId? {
 
   edit actor = @workers[at]
   match action {
-    :work => actor.work(@rules, now)
+    :work => actor.work(@rules)
     :pass_token => actor.pass_token(now)
     :check_timeout => actor.check_timeout(now)
     :transmit(resend_at) => return @put_on_wire(try actor.transmit(now, resend_at))

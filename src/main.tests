@@ -29,13 +29,13 @@ test "a run with faults explains each round, and then prints the coefficients" w
   expected = """
     Round 1, ticks 0-15: inconclusive: counted 16 terms sent but 10 received; workers 0, 1 were woken since the start
     Round 2, ticks 15-35: timed out: the token was waiting for worker 2, which was down
-    Round 3, ticks 35-66: inconclusive: counted 27 terms sent but 23 received; workers 0, 1, 2, 3 were woken since round 1
-    Round 4, ticks 66-89: inconclusive: worker 2 was woken since round 3
-    Round 5, ticks 89-128: finished: 27 terms sent and received, and nobody was woken
+    Round 3, ticks 35-75: timed out: the token was on its way to worker 0; it came back at tick 76 and was ignored
+    Round 4, ticks 75-106: inconclusive: workers 0, 1, 2, 3 were woken since round 1
+    Round 5, ticks 106-125: finished: 27 terms sent and received, and nobody was woken
 
     {spin_answer}
 
-    Network: 153 packets sent, 8 duplicated, 58 lost; 9 repeated terms ignored
+    Network: 157 packets sent, 8 duplicated, 59 lost; 8 repeated terms ignored
 
     """
   with_tool(() => {

@@ -1,5 +1,9 @@
 // Numbers the terms that a worker sends, and resends each until its receipt comes.
-import ./terms { Term }
+import ./terms { Polynomial, Term }
+
+// The most terms that are being sent to one receiver at a time. The rest wait for their turn, or
+// else a worker that's down would be sent all of them again and again.
+const window = 64
 
 pub data Letter { to: Size, number: Size, term: Term }
 
@@ -11,7 +15,12 @@ pub type Outbox {
   pub readonly sent_to: List<Size>,
   pub readonly sent: Int = 0,
   pub readonly unconfirmed: Map<(Size, Size), Term> = Map(),  // by receiver and number
+  in_flight: List<Size>,  // how many of those are for each receiver
   schedule: Heap<Due> = Heap(),
+
+  // The terms that are waiting for their turn, by receiver. Like terms have to combine here, or a
+  // slow link would keep them apart, and the work would grow exponentially.
+  backlog: Map<Size, Polynomial> = Map(),
 }
   claim @sent == @sent_to.sum()
   claim every key, _ in @unconfirmed { key.0 < @sent_to.size and key.1 < @sent_to[key.0] }
@@ -20,11 +29,26 @@ pub fn Outbox.new(workers: Size) -> Outbox {
   claim result.sent_to.size == workers and result.sent == 0
   claim every count in result.sent_to { count == 0 }
 
-  Outbox { sent_to: List.filled(workers, Size(0)) }
+  Outbox { sent_to: List.filled(workers, Size(0)), in_flight: List.filled(workers, Size(0)) }
+}
+
+// A term in the backlog hasn't been counted as sent, so its worker still has work to do.
+pub fn Outbox.has_backlog(self) -> Bool { not @backlog.is_empty() }
+
+pub fn Outbox.post(edit self, to: Size, take term: Term) {
+  require to < @sent_to.size
+
+  if @in_flight[to] < window {
+    @send(to, term)
+  } else {
+    edit waiting = @backlog.get_or_insert_by(to, () => Polynomial())
+    waiting.add(term)
+    if waiting.is_empty() { _ = @backlog.swap_remove(to) }
+  }
 }
 
 // A term is counted here, once, however often it's transmitted later.
-pub fn Outbox.post(edit self, to: Size, take term: Term, now: Int) {
+fn Outbox.send(edit self, to: Size, take term: Term) {
   require to < @sent_to.size
   claim @sent == old @sent + 1
   claim @sent_to == (old @sent_to).with_item_at(to, (old @sent_to)[to] + 1)
@@ -36,14 +60,24 @@ pub fn Outbox.post(edit self, to: Size, take term: Term, now: Int) {
   number = @sent_to[to]
   @sent_to[to] += 1
   @sent += 1
+  @in_flight[to] += 1
   @unconfirmed[(to, number)] = term
-  @schedule.push(Due { tick: now, to, number }, (a, b) => a < b)
+  @schedule.push(Due { tick: 0, to, number }, (a, b) => a < b)
 }
 
+// The first receipt for a term makes room for the hardest one that's waiting.
 pub fn Outbox.confirm(edit self, to: Size, number: Size) {
-  claim @sent == old @sent and @sent_to == old @sent_to
+  claim if not (old self).has_backlog() {
+    @sent == old @sent and @sent_to == old @sent_to and not @has_backlog()
+  }
 
-  _ = @unconfirmed.swap_remove((to, number))
+  if @unconfirmed.swap_remove((to, number)) is none { return }
+  @in_flight[to] -= 1
+
+  edit waiting = @backlog.get(to) else return
+  next = waiting.take_hardest() else panic("an empty backlog is removed")
+  if waiting.is_empty() { _ = @backlog.swap_remove(to) }
+  @send(to, next)
 }
 
 // Returns a letter that's due to be sent or resent, and schedules its next try.

@@ -60,6 +60,19 @@ test "a token gets around a large ring that loses half its packets" {
   _ = run_to_end(binomial, Conditions { workers: 40, loss: 50 })
 }
 
+test "terms that pile up for a worker that's down all arrive in the end" (seed: u64) {
+  text = "symbols a b\nrule a -> 2 b - 1\nformula {List.filled_by(300, n => "a b^{n}").join(" + ")}"
+  outages: List<Outage> = [Outage { worker: 1, from: 0, until: 600 }]
+  conditions = Conditions { workers: 2, seed, loss: 20, duplicates: 20, max_delay: 9, outages }
+  var simulation = Simulation(problem.parse(text), conditions)
+  simulation.run(max_ticks: 600)
+  expect simulation.cluster.workers[0].outbox.has_backlog()
+
+  simulation.run(max_ticks: 1_000_000)
+  expect simulation.cluster.leader().announcement is not none
+  expect simulation.cluster.settled() == model.answer(problem.parse(text))
+}
+
 // Ten terms that all belong to worker 1 of two, and keep it busy until tick 9.
 const busy_worker_1 = "symbols a\nformula {busy_terms()}"
 

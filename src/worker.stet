@@ -9,7 +9,7 @@ import ./terms { Polynomial, Term }
 
 pub data Packet { from: Size, to: Size, body: Body }
 
-// A receipt only stops the resending. It says nothing about whether any work has been done.
+// A receipt only says that a packet has arrived, and nothing about the work that it leads to.
 pub type Body =
   | term(number: Size, term: Term)
   | term_receipt(number: Size)
@@ -50,7 +50,7 @@ pub fn Worker.new(id: Size, workers: Size, take share: Polynomial, timeout: Int)
 
 pub fn Worker.ring_size(self) -> Size { @inbox.from.size }
 
-pub fn Worker.is_idle(self) -> Bool { @pending.is_empty() }
+pub fn Worker.is_idle(self) -> Bool { @pending.is_empty() and not @outbox.has_backlog() }
 
 // Returns the receipt for a term or a token. A repeat gets one too, since the first may be lost.
 pub fn Worker.receive(edit self, take packet: Packet) -> Packet? {
@@ -85,7 +85,7 @@ fn Worker.receive_term(edit self, sender: Size, number: Size, term: Term) {
 
 // Rewrites one term, and sends each part to its owner. The hardest goes first, which gives the
 // simpler ones time to meet their like terms.
-pub fn Worker.work(edit self, rules: [Rule], now: Int) {
+pub fn Worker.work(edit self, rules: [Rule]) {
   term = @pending.take_hardest() else return
   rewritten = rewriting.rewrite(rules, term) catch e {
     @pending.add(term)  // The worker mustn't pass for idle.
@@ -99,7 +99,7 @@ pub fn Worker.work(edit self, rules: [Rule], now: Int) {
 
   for part in take parts {
     owner = rewriting.owner(part.monomial, @ring_size())
-    if owner == @id { @pending.add(part) } else { @outbox.post(owner, part, now) }
+    if owner == @id { @pending.add(part) } else { @outbox.post(owner, part) }
   }
 }
 

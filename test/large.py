@@ -1,0 +1,43 @@
+#!/usr/bin/env python3
+# Expands large powers with the built program, and checks each coefficient by the multinomial
+# theorem.
+import math
+import os
+import subprocess
+
+NAMES = "bcde"
+
+
+def expansion(power):
+    """The coefficients of (b - 2 c + 3 d - e)^power."""
+    expected = {}
+    for b in range(power + 1):
+        for c in range(power + 1 - b):
+            for d in range(power + 1 - b - c):
+                e = power - b - c - d
+                ways = math.factorial(power) // math.prod(map(math.factorial, (b, c, d, e)))
+                factors = [n if p == 1 else f"{n}^{p}" for n, p in zip(NAMES, (b, c, d, e)) if p]
+                expected[" ".join(factors)] = ways * (-2) ** c * 3**d * (-1) ** e
+    return expected
+
+
+def check(power, options):
+    problem = f"symbols a b c d e\nrule a -> b - 2 c + 3 d - e\nformula a^{power}\n"
+    command = [os.environ["PROGRAM"], *options.split()]
+    run = subprocess.run(command, input=problem, capture_output=True, text=True, timeout=50)
+    assert run.returncode == 0, (options, run.stderr)
+    rows = [line.split(None, 1) for line in run.stdout.splitlines() if line.startswith(" ")]
+    expected = expansion(power)
+    assert len(rows) == len(expected), options
+    assert {monomial: int(number) for number, monomial in rows} == expected, options
+
+
+check(50, "--workers 16 --loss 20 --duplicates 20")
+check(40, "--down 1 10 100000")
+
+# Slow links once kept like terms apart, until memory ran out.
+check(30, "--delay 1000")
+check(20, "--workers 8 --loss 90")
+
+check(20, "--workers 1000 --loss 20 --duplicates 100")
+check(5, "--workers 8 --loss 99")
