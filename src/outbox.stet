@@ -25,6 +25,13 @@ pub type Outbox {
   claim @sent == @sent_to.sum()
   claim every key, _ in @unconfirmed { key.0 < @sent_to.size and key.1 < @sent_to[key.0] }
 
+  // Counts never fall.
+  claim every method {
+    @sent >= old @sent
+      and @sent_to.size == old @sent_to.size
+      and every to in 0..@sent_to.size { @sent_to[to] >= (old @sent_to)[to] }
+  }
+
 pub fn Outbox.new(workers: Size) -> Outbox {
   claim result.sent_to.size == workers and result.sent == 0
   claim every count in result.sent_to { count == 0 }

@@ -5,6 +5,7 @@ import ./leader { Leader }
 import ./outbox { Outbox }
 import ./rewriting { Rule }
 import ./station { Station, Token }
+import ./steps { is_step, may_send }
 import ./terms { Polynomial, Term }
 
 pub data Packet { from: Size, to: Size, body: Body }
@@ -52,9 +53,15 @@ pub fn Worker.ring_size(self) -> Size { @inbox.from.size }
 
 pub fn Worker.is_idle(self) -> Bool { @pending.is_empty() and not @outbox.has_backlog() }
 
+pub fn Worker.has_announced(self) -> Bool {
+  @leader is some(leader) and leader.announcement is not none
+}
+
 // Returns the receipt for a term or a token. A repeat gets one too, since the first may be lost.
 pub fn Worker.receive(edit self, take packet: Packet) -> Packet? {
   require packet.from < @ring_size()
+  claim is_step(old self, self, old packet)
+  claim if result is some(receipt) { may_send(self, receipt) }
 
   sender = packet.from
   match take packet.body {
@@ -86,6 +93,8 @@ fn Worker.receive_term(edit self, sender: Size, number: Size, term: Term) {
 // Rewrites one term, and sends each part to its owner. The hardest goes first, which gives the
 // simpler ones time to meet their like terms.
 pub fn Worker.work(edit self, rules: [Rule]) {
+  claim is_step(old self, self, none)
+
   term = @pending.take_hardest() else return
   rewritten = rewriting.rewrite(rules, term) catch e {
     @pending.add(term)  // The worker mustn't pass for idle.
@@ -105,6 +114,8 @@ pub fn Worker.work(edit self, rules: [Rule]) {
 
 // An active worker keeps the token until it's idle.
 pub fn Worker.pass_token(edit self, now: Int) {
+  claim is_step(old self, self, none)
+
   if not @is_idle() { return }
   token = @station.stamp(@outbox.sent, @inbox.received) else return
   if edit @leader is some(leader) {
@@ -115,6 +126,8 @@ pub fn Worker.pass_token(edit self, now: Int) {
 }
 
 pub fn Worker.check_timeout(edit self, now: Int) {
+  claim is_step(old self, self, none)
+
   edit leader = @leader else return
   if @station.held?.round == leader.round() { return }  // It's home, and only waits for our work.
   if leader.check_timeout(now) { start_round(edit @station, leader, @inbox.from.size, now) }
@@ -127,6 +140,9 @@ fn start_round(edit station: Station, leader: Leader, workers: Size, now: Int) {
 
 // Returns the next packet that's due. Unless its receipt comes, it's due again at `resend_at`.
 pub fn Worker.transmit(edit self, now: Int, resend_at: Int) -> Packet? {
+  claim is_step(old self, self, none)
+  claim if result is some(packet) { may_send(self, packet) }
+
   if @station.next_token(now, resend_at) is some(token) {
     return Packet { from: @id, to: token.unvisited - 1, body: :token(token) }
   }
@@ -136,4 +152,8 @@ pub fn Worker.transmit(edit self, now: Int, resend_at: Int) -> Packet? {
 }
 
 // A worker that goes down loses the token that it holds, and keeps everything else.
-pub fn Worker.crash(edit self) { @station.lose_token() }
+pub fn Worker.crash(edit self) {
+  claim is_step(old self, self, none)
+
+  @station.lose_token()
+}

@@ -1,0 +1,90 @@
+// What one step of a worker may do, as far as detecting completion is concerned. Each of a worker's
+// methods is proved to be such a step, and safety.stet shows that no series of them can announce
+// too early.
+import ./station { Token }
+import ./worker { Packet, Worker }
+
+pub spec fn is_step(before: Worker, after: Worker, incoming: Packet?) -> Bool {
+  after.id == before.id
+    and after.ring_size() == before.ring_size()
+    and keeps_numbering(before, after, incoming)
+    and keeps_counts(before, after)
+    and keeps_tokens(before, after, incoming)
+}
+
+pub spec fn balance(member: Worker) -> Int { member.outbox.sent - member.inbox.received }
+
+// It never takes back a number that it has sent, or makes up one that it has received.
+pub spec fn keeps_numbering(before: Worker, after: Worker, incoming: Packet?) -> Bool {
+  after.ring_size() == before.ring_size()
+    and (every to in 0..before.ring_size() {
+      after.outbox.sent_to[to] >= before.outbox.sent_to[to]
+    })
+    and every from in 0..before.ring_size() {
+      horizon = after.inbox.from[from].horizon()
+      horizon == before.inbox.from[from].horizon()
+        or (incoming is some(packet)
+          and packet.from == from
+          and packet.body is :term(number, _)
+          and horizon == number + 1)
+    }
+}
+
+// Only a new term wakes an idle worker, and that's noted. Only an active worker sends terms.
+pub spec fn keeps_counts(before: Worker, after: Worker) -> Bool {
+  after.station.last_round >= before.station.last_round
+    and if balance(after) < balance(before) {
+      after.station.woken_after == before.station.last_round
+    } else {
+      after.station.woken_after == before.station.woken_after
+        and if before.is_idle() { after.is_idle() and balance(after) == balance(before) }
+    }
+}
+
+// Every token that it has was sent to it, stamped by it or started by it.
+pub spec fn keeps_tokens(before: Worker, after: Worker, incoming: Packet?) -> Bool {
+  (after.station.last_round == before.station.last_round
+      or (before.station.held is some(held) and after.station.last_round == held.round))
+    and (if after.station.held is some(token) {
+      before.station.held == token
+        or (incoming is some(packet) and packet.body is :token(carried) and carried == token)
+    })
+    and (if after.station.outgoing is some(token) {
+      before.station.outgoing == token
+        or is_fresh(token, after)
+        or (before.station.held is some(held) and is_stamped(held, token, after))
+    })
+    and if after.has_announced() and not before.has_announced() {
+      before.station.held is some(held)
+        and after.leader?.announcement is some(announced)
+        and is_stamped(held, announced.token, after)
+        and announced.token.is_conclusive()
+    }
+}
+
+pub spec fn is_fresh(token: Token, head: Worker) -> Bool {
+  head.id == 0
+    and token.unvisited == head.ring_size()
+    and token.since == head.station.last_round
+    and token.sent == token.received
+}
+
+pub spec fn is_stamped(held: Token, token: Token, member: Worker) -> Bool {
+  member.is_idle()
+    and member.station.last_round == token.round == held.round
+    and token.since == held.since
+    and token.unvisited == held.unvisited - 1
+    and token.sent - token.received == held.sent - held.received + balance(member)
+    and if token.woken.is_empty() {
+      held.woken.is_empty() and not member.station.was_woken_since(held.since)
+    }
+}
+
+// A packet carries only a term that its sender has counted, or the token that it's passing on.
+pub spec fn may_send(sender: Worker, packet: Packet) -> Bool {
+  packet.from == sender.id and match packet.body {
+    :term(number, _) => packet.to < sender.ring_size() and number < sender.outbox.sent_to[packet.to]
+    :token(token) => sender.station.outgoing == token and token.unvisited == packet.to + 1
+    :term_receipt(_) | :token_receipt(_) => true
+  }
+}
