@@ -2,13 +2,12 @@
 // happens next, and may lose, duplicate, delay or reorder any packet.
 import ./leader { Leader }
 import ./rewriting { Rule }
+import ./safety
+import ./steps
 import ./terms { Polynomial, Term }
-import ./worker { Packet, Worker }
+import ./worker { Action, Packet, Worker }
 
 pub type PacketId = Size
-
-// What a worker can do without being sent anything.
-pub type Action = work | pass_token | check_timeout | transmit(resend_at: Int) | crash
 
 pub type Cluster {
   pub readonly workers: List<Worker>,
@@ -16,6 +15,8 @@ pub type Cluster {
   rules: List<Rule>,
   next_id: PacketId = 0,
 }
+  claim safety.is_safe(@workers)
+  claim every _, packet in @wire { safety.is_genuine(packet, @workers) }
 
 // Each worker starts with the terms of the formula that it's responsible for.
 pub fn Cluster.new(take rules: List<Rule>, formula: [Term], size: Size, timeout: Int) -> Cluster {
@@ -25,33 +26,54 @@ pub fn Cluster.new(take rules: List<Rule>, formula: [Term], size: Size, timeout:
   for term in formula { shares[rewriting.owner(term.monomial, size)].add(term) }
 
   var workers = List<Worker>()
-  for id in 0..size { workers.push(Worker(id, size, shares[id], timeout)) }
+  for id in 0..size {
+    invariant workers.size == id and every at, member in workers { steps.is_new(member, at, size) }
+
+    workers.push(Worker(id, size, shares[id], timeout))
+  }
+
+  proof safety.start_is_safe(workers)
   Cluster { workers, rules }
 }
 
-pub fn Cluster.leader(self) -> read Leader { @workers[0].leader else panic("worker 0 leads") }
+pub fn Cluster.leader(self) -> read Leader {
+  // Completion is never announced while a worker is active, or a term has yet to be taken in.
+  claim if result.announcement is not none { safety.is_finished(@workers) }
+
+  // So any term that's still on the wire is a repeat, which its receiver will ignore.
+  claim if result.announcement is not none {
+    every _, packet in @wire {
+      if packet.body is :term(number, _) { @workers[packet.to].inbox.from[packet.from].has(number) }
+    }
+  }
+
+  proof safety.announcement_is_true(@workers)
+  @workers[0].leader else panic("worker 0 leads")
+}
 
 // Returns the packet that the worker puts on the wire, if any.
 pub fn Cluster.act(edit self, at: Size, action: Action, now: Int) -> PacketId? {
   require at < @workers.size
 
-  edit actor = @workers[at]
-  match action {
-    :work => actor.work(@rules)
-    :pass_token => actor.pass_token(now)
-    :check_timeout => actor.check_timeout(now)
-    :transmit(resend_at) => return @put_on_wire(try actor.transmit(now, resend_at))
-    :crash => actor.crash()
+  spec before = @workers
+  sent = @workers[at].act(action, @rules, now) catch e {
+    proof safety.step_is_safe(before, at, @workers[at], none)
+    fail e
   }
 
-  none
+  proof safety.step_is_safe(before, at, @workers[at], none)
+  @put_on_wire(try sent)
 }
 
 // Returns the receipt that the receiver puts on the wire, if any.
 pub fn Cluster.deliver(edit self, id: PacketId) -> PacketId? {
   packet = @wire.swap_remove(id) else panic("the packet is on the wire")
   at = packet.to
-  @put_on_wire(try @workers[at].receive(packet))
+  spec before = @workers
+  spec delivered = packet
+  receipt = @workers[at].receive(packet)
+  proof safety.step_is_safe(before, at, @workers[at], delivered)
+  @put_on_wire(try receipt)
 }
 
 pub fn Cluster.lose(edit self, id: PacketId) { _ = @wire.swap_remove(id) }
@@ -59,6 +81,8 @@ pub fn Cluster.lose(edit self, id: PacketId) { _ = @wire.swap_remove(id) }
 pub fn Cluster.duplicate(edit self, id: PacketId) -> PacketId { @put_on_wire(@wire[id]) }
 
 fn Cluster.put_on_wire(edit self, take packet: Packet) -> PacketId {
+  proved require safety.is_genuine(packet, @workers)
+
   id = @next_id
   @next_id += 1
   @wire[id] = packet

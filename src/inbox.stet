@@ -14,6 +14,13 @@ pub spec fn Arrivals.count(self) -> Int { @first_gap + @window.items().count(is_
 // No number from here on has arrived.
 pub spec fn Arrivals.horizon(self) -> Int { @first_gap + @window.items().size }
 
+pub proof fn count_shows_gaps(arrivals: Arrivals) {
+  claim arrivals.count() <= arrivals.horizon()
+  claim if arrivals.count() == arrivals.horizon() {
+    every number in 0..arrivals.horizon() { arrivals.has(number) }
+  }
+}
+
 fn Arrivals.note(edit self, number: Size) -> Bool {
   claim result == not (old self).has(number)
   claim every n: Size { @has(n) == (n == number or (old self).has(n)) }

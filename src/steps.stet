@@ -4,6 +4,16 @@
 import ./station { Token }
 import ./worker { Packet, Worker }
 
+pub spec fn is_new(member: Worker, id: Int, workers: Int) -> Bool {
+  member.id == id
+    and member.ring_size() == workers
+    and (every arrivals in member.inbox.from { arrivals.horizon() == 0 })
+    and member.station.last_round == 0
+    and member.station.held is none
+    and (if member.station.outgoing is some(token) { is_fresh(token, member) })
+    and not member.has_announced()
+}
+
 pub spec fn is_step(before: Worker, after: Worker, incoming: Packet?) -> Bool {
   after.id == before.id
     and after.ring_size() == before.ring_size()

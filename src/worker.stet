@@ -5,7 +5,7 @@ import ./leader { Leader }
 import ./outbox { Outbox }
 import ./rewriting { Rule }
 import ./station { Station, Token }
-import ./steps { is_step, may_send }
+import ./steps { is_new, is_step, may_send }
 import ./terms { Polynomial, Term }
 
 pub data Packet { from: Size, to: Size, body: Body }
@@ -16,6 +16,9 @@ pub type Body =
   | term_receipt(number: Size)
   | token(Token)
   | token_receipt(round: Size)
+
+// What a worker can do without being sent anything.
+pub type Action = work | pass_token | check_timeout | transmit(resend_at: Int) | crash
 
 pub type Worker {
   pub readonly id: Size,
@@ -32,6 +35,7 @@ pub type Worker {
 // `share` is the part of the formula that this worker is responsible for.
 pub fn Worker.new(id: Size, workers: Size, take share: Polynomial, timeout: Int) -> Worker {
   require id < workers
+  claim is_new(result, id, workers)
 
   var station = Station()
   if id == 0 {
@@ -88,6 +92,22 @@ fn Worker.receive_term(edit self, sender: Size, number: Size, term: Term) {
     @pending.add(term)
     @station.note_term()
   }
+}
+
+// Returns the packet that it sends, if any.
+pub fn Worker.act(edit self, action: Action, rules: [Rule], now: Int) -> Packet? {
+  claim is_step(old self, self, none)
+  claim if succeeds and result is some(packet) { may_send(self, packet) }
+
+  match action {
+    :work => @work(rules)
+    :pass_token => @pass_token(now)
+    :check_timeout => @check_timeout(now)
+    :transmit(resend_at) => return @transmit(now, resend_at)
+    :crash => @crash()
+  }
+
+  none
 }
 
 // Rewrites one term, and sends each part to its owner. The hardest goes first, which gives the
