@@ -6,7 +6,7 @@ import ./outbox { Outbox }
 import ./rewriting { Rule }
 import ./station { Station, Token }
 import ./steps { is_new, is_step, may_send }
-import ./terms { Polynomial, Term }
+import ./terms { Monomial, Polynomial, Term }
 
 pub data Packet { from: Size, to: Size, body: Body }
 
@@ -32,6 +32,25 @@ pub type Worker {
   claim @id < @inbox.from.size == @outbox.sent_to.size
   claim (@leader is not none) == (@id == 0)
 
+  // It never forgets that a term has arrived.
+  claim every method {
+    @inbox.from.size == old @inbox.from.size and every sender, arrivals in old @inbox.from {
+      every number: Size {
+        if arrivals.has(number) { @inbox.from[sender].has(number) }
+      }
+    }
+  }
+
+  // The leader only sends the current round's token, and never goes back to an earlier round.
+  claim if @leader is some(head) and @station.outgoing is some(token) {
+    token.round == head.round()
+  }
+  claim every method {
+    if old @leader is some(before) {
+      @leader is some(after) and before.earlier.is_prefix_of(after.earlier)
+    }
+  }
+
 // `share` is the part of the formula that this worker is responsible for.
 pub fn Worker.new(id: Size, workers: Size, take share: Polynomial, timeout: Int) -> Worker {
   require id < workers
@@ -55,7 +74,13 @@ pub fn Worker.new(id: Size, workers: Size, take share: Polynomial, timeout: Int)
 
 pub fn Worker.ring_size(self) -> Size { @inbox.from.size }
 
-pub fn Worker.is_idle(self) -> Bool { @pending.is_empty() and not @outbox.has_backlog() }
+pub fn Worker.is_idle(self) -> Bool {
+  claim if result {
+    every monomial: Monomial { @pending.coefficient(monomial) == 0 }
+  }
+
+  @pending.is_empty() and not @outbox.has_backlog()
+}
 
 pub fn Worker.has_announced(self) -> Bool {
   @leader is some(leader) and leader.announcement is not none
@@ -66,6 +91,19 @@ pub fn Worker.receive(edit self, take packet: Packet) -> Packet? {
   require packet.from < @ring_size()
   claim is_step(old self, self, old packet)
   claim if result is some(receipt) { may_send(self, receipt) }
+
+  // A term is counted and added on its first arrival, and a repeat changes neither.
+  claim identical(@settled, old @settled)
+  claim if old packet.body is :term(number, _) { @inbox.from[old packet.from].has(number) }
+  claim if old packet.body is :term(number, term)
+      and not (old @inbox.from)[old packet.from].has(number) {
+    @inbox.received == old @inbox.received + 1 and every monomial: Monomial {
+      added = if monomial == term.monomial { term.coefficient.value() } else { 0 }
+      @pending.coefficient(monomial) == (old @pending).coefficient(monomial) + added
+    }
+  } else {
+    @inbox.received == old @inbox.received and identical(@pending, old @pending)
+  }
 
   sender = packet.from
   match take packet.body {
@@ -148,6 +186,12 @@ pub fn Worker.pass_token(edit self, now: Int) {
 pub fn Worker.check_timeout(edit self, now: Int) {
   claim is_step(old self, self, none)
 
+  // A token is replaced only along with its round.
+  claim @station.outgoing == old @station.outgoing
+    or (old @leader is some(before)
+      and @leader is some(after)
+      and after.round() == before.round() + 1)
+
   edit leader = @leader else return
   if @station.held?.round == leader.round() { return }  // It's home, and only waits for our work.
   if leader.check_timeout(now) { start_round(edit @station, leader, @inbox.from.size, now) }
@@ -162,6 +206,12 @@ fn start_round(edit station: Station, leader: Leader, workers: Size, now: Int) {
 pub fn Worker.transmit(edit self, now: Int, resend_at: Int) -> Packet? {
   claim is_step(old self, self, none)
   claim if result is some(packet) { may_send(self, packet) }
+
+  // Resending a term doesn't count it again, and repeats both its number and its contents.
+  claim @outbox.sent == old @outbox.sent and @outbox.unconfirmed == old @outbox.unconfirmed
+  claim if result is some(packet) and packet.body is :term(number, term) {
+    @outbox.unconfirmed.get((packet.to, number)) == term
+  }
 
   if @station.next_token(now, resend_at) is some(token) {
     return Packet { from: @id, to: token.unvisited - 1, body: :token(token) }
