@@ -129,7 +129,6 @@ proof fn sender_counts_transit(from: Int, workers: [Worker]) {
     inbox.count_shows_gaps(workers[to].inbox.from[from])
   }
 
-  prove workers[from].outbox.sent == ids.sum(to => sent_to[to])
   prove workers[from].outbox.sent - arrived_from(from, workers)
     == ids.sum(to => sent_to[to] - arrived(from, to, workers))
   prove if arrived_from(from, workers) == workers[from].outbox.sent {
@@ -206,7 +205,6 @@ pub proof fn step_is_safe(before: [Worker], at: Int, member: Worker, incoming: P
   }
 
   after = before.with_item_at(at, member)
-  prove links_agree(after)
   balances_count_transit(after)
   prove every token: Token {
     if is_sound(token, before) { is_sound(token, after) }
