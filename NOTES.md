@@ -6,8 +6,8 @@
   terms and its counts. Should a worker that loses those, or never comes back, be covered too?
   Safra's method alone can't do that.
 - SPEC.md rules out acknowledging work along a tree, but has terms resent. Here the receiver of a
-  term returns a receipt at once, which only stops the resending and plays no part in deciding that
-  the work is over. Is such a receipt acceptable?
+  term returns a receipt at once. That only stops the resending and makes room for another term, and
+  says nothing about the work that the term leads to. Is such a receipt acceptable?
 - SPEC.md doesn't say what makes a term simpler. Here the input lists its symbols from the hardest
   to the simplest, and a rule that goes against that order is refused, so rewriting always ends.
 
@@ -20,3 +20,17 @@
    however many workers there are.
 5. Once the work is done, I'm told so, as long as some packets get through.
 6. Every round before the last is listed, with the true reason why it settled nothing.
+
+## Other rules
+- At most 64 terms are unconfirmed on one link. Others wait and combine with their like terms, and
+  their worker is active until they've been sent.
+- Terms that a worker makes for itself, and its share of the formula, aren't counted as sent or
+  received, and don't mark it as woken.
+- A packet is resent if its receipt isn't back within twice `--delay`.
+- Packets that reach a worker while it's down are counted as lost. If worker 0 is down, no token is
+  replaced until it's back.
+- Worker 0 doesn't replace a token that it's holding while it finishes its own work.
+- A replaced token is reported as having come back only if it gets home before a newer one overtakes
+  it. It can't announce, but later rounds may look back to it.
+- Terms are printed from the hardest to the simplest, and those whose coefficient is 0 are left out.
+- A power of 2^63 or more is bad input if it's written, and ends the run with 1 if rewriting makes it.
