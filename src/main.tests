@@ -70,14 +70,33 @@ test "a replaced token that comes back clean is reported, and doesn't announce" 
   })
 }
 
+const slow = "symbols a\nrule a -> 1\nformula {List.filled_by(80, n => "a^{n}").join(" + ")}"
+
 test "a token that's held up or lost is explained" with scenarios {
-  slow = "symbols a\nrule a -> 1\nformula {List.filled_by(80, n => "a^{n}").join(" + ")}"
   options = "--workers 2 --delay 1 --timeout 5"
   with_tool(() => {
     expect run_command(options, input: slow).stdout.lines()[0]
       == "Round 1, ticks 0-5: timed out: the token was held by worker 1, which was busy"
     expect run_command("{options} --down 1 2 3", input: slow).stdout.lines()[0]
       == "Round 1, ticks 0-5: timed out: the token was lost when worker 1 went down"
+  })
+}
+
+// Worker 1 passes the token on at tick 1, that packet is lost, and it goes down before it resends.
+test "a token that's stuck at its sender isn't said to be on its way" with scenarios {
+  options = "--workers 2 --delay 1 --loss 30 --down 1 2 100 --timeout 50"
+  with_tool(() => {
+    expect run_command(options, input: constant).stdout.cut(';').0
+      == "Round 1, ticks 0-50: timed out: the token was waiting for worker 1, which was down"
+  })
+}
+
+// Worker 1 goes down with one copy of the token, while the other is still on the wire.
+test "a token that outlives a crash isn't said to be lost" with scenarios {
+  options = "--workers 2 --delay 100 --duplicates 100 --down 1 30 31 --timeout 40 --seed 15"
+  with_tool(() => {
+    expect run_command(options, input: slow).stdout.cut(';').0
+      == "Round 1, ticks 0-40: timed out: the token was on its way to worker 1"
   })
 }
 

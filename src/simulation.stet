@@ -147,6 +147,21 @@ fn Simulation.find_token(self, round: Size) -> Whereabouts {
   next_stop = @cluster.workers.find_last_where(member => member.station.last_round < round)
     else panic("a round that timed out hasn't passed the leader")
   if @cluster.workers[next_stop].station.held?.round == round { return :held_by(next_stop) }
-  if @lost_tokens.get(round) == next_stop { return :lost_by(next_stop) }
-  if @is_down(next_stop) { :waiting_for(next_stop) } else { :on_its_way_to(next_stop) }
+
+  // A token outlives its holder's crash if there's another copy on the wire, or one to be resent.
+  last_stop = (next_stop + 1) % @cluster.workers.size
+  is_resent = @cluster.workers[last_stop].station.outgoing?.round == round
+  is_on_wire = @cluster.wire.any((_, packet) => {
+    packet.to == next_stop and packet.body is :token(token) and token.round == round
+  })
+
+  if @lost_tokens.get(round) == next_stop and not is_resent and not is_on_wire {
+    :lost_by(next_stop)
+  } else if @is_down(next_stop) {
+    :waiting_for(next_stop)
+  } else if @is_down(last_stop) and not is_on_wire {
+    :waiting_for(last_stop)
+  } else {
+    :on_its_way_to(next_stop)
+  }
 }

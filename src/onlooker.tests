@@ -1,0 +1,156 @@
+// Watches a run from outside, between its ticks, and writes what the report should say of each
+// round. It reads neither the counts that a token carries nor the records that the report is made
+// from, and works out for itself when each round has to end.
+import ./simulation { Conditions, Simulation }
+
+// A worker's counts as a round passed it. Nothing changes them in the rest of that tick.
+data Visit { tick: Int = 0, sent: Int = 0, received: Int = 0 }
+
+// `since` is the last round that had come home when this one began.
+data Lap { since: Int, from: Int, until: Int? = none, place_at_timeout: Text? = none }
+
+type Onlooker {
+  conditions: Conditions,
+  patience: Int,
+  visits: Map<(Int, Int), Visit>,  // by worker and round, where round 0 is the start
+  laps: List<Lap> = [Lap { since: 0, from: 0 }],
+  dropped_by: Int? = none,  // who went down with the current token, if nobody has had it since
+}
+
+// Runs to the end, and returns a line for each round.
+pub fn watch(edit run: Simulation, conditions: Conditions) -> List<Text> {
+  slowest_lap = conditions.workers * Int(conditions.max_delay)
+  var onlooker = Onlooker {
+    conditions,
+    patience: if conditions.timeout is some(ticks) { Int(ticks) } else { 4 * slowest_lap },
+    visits: Map.of(run.cluster.workers, member => ((Int(member.id), 0), Visit {})),
+  }
+
+  while onlooker.laps[onlooker.laps.size - 1].until is none {
+    expect run.now < 1_000_000 and run.cluster.leader().announcement is none
+    onlooker.watch_tick(edit run)
+  }
+
+  List.filled_by(onlooker.laps.size, at => onlooker.line(at + 1))
+}
+
+fn Onlooker.watch_tick(edit self, edit run: Simulation) {
+  tick = run.now
+  round = @laps.size
+  if holder(run, round) is some(worker) and @is_down(worker, tick) { @dropped_by = worker }
+
+  run.tick()
+  for worker, member in run.cluster.workers {
+    passed = Int(member.station.last_round)
+    if @visits.has((worker, passed)) { continue }
+    expect member.is_idle() and not @is_down(worker, tick)
+    @visits[(worker, passed)] = Visit {
+      tick,
+      sent: member.outbox.sent,
+      received: member.inbox.received,
+    }
+
+    if passed == round { @dropped_by = none }
+  }
+
+  is_overdue = tick >= @laps[round - 1].from + @patience
+  if @visits.has((0, round)) {
+    @laps[round - 1].until = tick
+    if not @doubts(round).is_empty() { @start_lap(tick) }
+  } else if is_overdue and not @is_down(0, tick) and holder(run, round) != 0 {
+    @laps[round - 1].until = tick
+    @laps[round - 1].place_at_timeout = @place(run, round, tick)
+    @patience *= 2
+    @start_lap(tick)
+  }
+}
+
+fn Onlooker.start_lap(edit self, tick: Int) {
+  var since = @laps.size
+  while not @visits.has((0, since)) { since -= 1 }
+  @laps.push(Lap { since, from: tick })
+  @dropped_by = none
+}
+
+fn Onlooker.is_down(self, worker: Int, tick: Int) -> Bool {
+  @conditions.outages.any(outage => outage.worker == worker and outage.from <= tick < outage.until)
+}
+
+fn holder(run: Simulation, round: Int) -> Int? {
+  run.cluster.workers.find_where(member => member.station.held?.round == round)
+}
+
+fn Onlooker.place(self, run: Simulation, round: Int, tick: Int) -> Text {
+  if holder(run, round) is some(worker) {
+    expect not run.cluster.workers[worker].is_idle() and not @is_down(worker, tick)
+    return "was held by worker {worker}, which was busy"
+  }
+
+  // A copy that's meant for a worker that has already passed the token on is of no use.
+  left = @conditions.workers - @visits.count((key, _) => key.1 == round)
+  next = left - 1
+  is_on_wire = run.cluster.wire.any((_, packet) => {
+    packet.body is :token(token) and token.round == round and token.unvisited == left
+  })
+
+  resender = run.cluster.workers.find_where(member => {
+    member.station.outgoing is some(token) and token.round == round and token.unvisited == left
+  })
+
+  if @dropped_by is some(worker) and not is_on_wire and resender is none {
+    "was lost when worker {worker} went down"
+  } else if @is_down(next, tick) {
+    "was waiting for worker {next}, which was down"
+  } else if resender is some(worker) and @is_down(worker, tick) and not is_on_wire {
+    "was waiting for worker {worker}, which was down"
+  } else {
+    // Only worker 0 gives up on a token, as it replaces it.
+    expect is_on_wire or resender is not none or left == @conditions.workers
+    "was on its way to worker {next}"
+  }
+}
+
+fn Onlooker.everyone(self) -> List<Int> { List.filled_by(@conditions.workers, worker => worker) }
+
+fn Onlooker.sent(self, round: Int) -> Int {
+  @everyone().sum(worker => @visits[(worker, round)].sent)
+}
+
+fn Onlooker.doubts(self, round: Int) -> List<Text> {
+  since = @laps[round - 1].since
+  sent = @sent(round)
+  received = @everyone().sum(worker => @visits[(worker, round)].received)
+  woken = @everyone()
+    .filter(worker => @visits[(worker, round)].received > @visits[(worker, since)].received)
+    .map(worker => "{worker}")
+
+  var doubts = List<Text>()
+  if sent != received {
+    doubts.push(
+      "counted {sent.with_noun("term", "terms")} sent but {received.with_commas()} received"
+    )
+  }
+
+  when = if since == 0 { "since the start" } else { "since round {since}" }
+  if woken.size == 1 { doubts.push("worker {woken[0]} was woken {when}") }
+  if woken.size > 1 { doubts.push("workers {woken.join(", ")} were woken {when}") }
+  doubts
+}
+
+fn Onlooker.line(self, round: Int) -> Text {
+  lap = @laps[round - 1]
+  until = lap.until else panic("the run has ended")
+  "Round {round}, ticks {lap.from}-{until}: {@outcome(round)}"
+}
+
+fn Onlooker.outcome(self, round: Int) -> Text {
+  if @laps[round - 1].place_at_timeout is some(place) {
+    home = @visits.get((0, round)) else return "timed out: the token {place}"
+    looks = if @doubts(round).is_empty() { " looking conclusive," } else { "" }
+    "timed out: the token {place}; it came back at tick {home.tick}{looks} and was ignored"
+  } else if @doubts(round).is_empty() {
+    "finished: {@sent(round).with_noun("term", "terms")} sent and received, and nobody was woken"
+  } else {
+    "inconclusive: {@doubts(round).join("; ")}"
+  }
+}

@@ -1,0 +1,63 @@
+import random
+import ./model
+import ./onlooker
+import ./simulation { Conditions, Outage }
+
+// Timeouts are short and outages come early, so that they often catch a token.
+fn random_conditions(edit rng: random.Rng, seed: u64) -> Conditions {
+  workers = rng.between(1, 5)
+  outages = List.filled_by(rng.between(0, 6), _ => {
+    from = rng.below(40)
+    Outage { worker: rng.below(workers), from, until: from + 1 + rng.below(rng.between(1, 60)) }
+  })
+
+  Conditions {
+    workers,
+    seed,
+    loss: 25 * rng.below(4),
+    duplicates: 50 * rng.below(3),
+    max_delay: u32(rng.between(1, 6)),
+    outages,
+    timeout: if rng.below(5) == 0 { none } else { u32(rng.between(1, 20)) },
+  }
+}
+
+// Checks what the report says of each round of a random run, and returns those lines.
+fn checked_rounds(seed: u64) -> List<Text> {
+  var rng = random.new(seed)
+  conditions = random_conditions(edit rng, seed)
+
+  // The random problems are too small to keep a worker busy for long.
+  given = if rng.below(2) == 0 {
+    model.random_problem(edit rng)
+  } else {
+    problem.parse("symbols a b c\nrule a -> b - c\nformula a^5 + a^4 + a^3 + a^2")
+  }
+
+  var run = Simulation(given, conditions)
+  seen = onlooker.watch(edit run, conditions)
+  report = describe(run, given.symbols)
+  expect report.cut_text("\n\n").0 == seen.join("\n")
+  expect not seen.any(line => line.contains("was lost") and line.contains("came back"))
+  seen
+}
+
+test "every round is reported as an onlooker saw it" (seed: u64) { _ = checked_rounds(seed) }
+
+test "the onlooker's runs meet every kind of round" {
+  var lines = List<Text>()
+  for seed in 0..500 { lines.append(checked_rounds(u64(seed))) }
+  kinds: List<Str> = [
+    "sent but",
+    "was woken since",
+    "were woken since the start",
+    "were woken since round",
+    "was held by",
+    "was lost when",
+    "was waiting for",
+    "was on its way",
+    "came back",
+    "looking conclusive",
+  ]
+  expect kinds.filter(kind => lines.count(line => line.contains(kind)) < 10) == []
+}
