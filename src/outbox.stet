@@ -21,9 +21,21 @@ pub type Outbox {
   // The terms that are waiting for their turn, by receiver. Like terms have to combine here, or a
   // slow link would keep them apart, and the work would grow exponentially.
   backlog: Map<Size, Polynomial> = Map(),
+
+  // Every term that was ever sent, by receiver and number.
+  pub readonly history: ProofOnly<List<List<Term>>>,
 }
   claim @sent == @sent_to.sum()
   claim every key, _ in @unconfirmed { key.0 < @sent_to.size and key.1 < @sent_to[key.0] }
+  claim @history.size == @sent_to.size
+    and every to, count in @sent_to { @history[to].size == count }
+  claim every key, term in @unconfirmed { @has_sent(key.0, key.1, term) }
+
+  // A number never changes its meaning.
+  claim every method {
+    @history.size == old @history.size
+      and every to in 0..@history.size { (old @history)[to].is_prefix_of(@history[to]) }
+  }
 
   // Counts never fall.
   claim every method {
@@ -36,7 +48,15 @@ pub fn Outbox.new(workers: Size) -> Outbox {
   claim result.sent_to.size == workers and result.sent == 0
   claim every count in result.sent_to { count == 0 }
 
-  Outbox { sent_to: List.filled(workers, Size(0)), in_flight: List.filled(workers, Size(0)) }
+  Outbox {
+    sent_to: List.filled(workers, Size(0)),
+    in_flight: List.filled(workers, Size(0)),
+    history: proof_only(range_list(0, workers).map(_ => List<Term>())),
+  }
+}
+
+pub spec fn Outbox.has_sent(self, to: Int, number: Int, term: Term) -> Bool {
+  0 <= to < @history.size and 0 <= number < @history[to].size and @history[to][number] == term
 }
 
 // A term in the backlog hasn't been counted as sent, so its worker still has work to do.
@@ -68,6 +88,7 @@ fn Outbox.send(edit self, to: Size, take term: Term) {
   @sent_to[to] += 1
   @sent += 1
   @in_flight[to] += 1
+  @history = proof_only(@history.with_item_at(to, @history[to] + [term]))
   @unconfirmed[(to, number)] = term
   @schedule.push(Due { tick: 0, to, number }, (a, b) => a < b)
 }

@@ -55,8 +55,7 @@ spec fn has_sound_tokens(member: Worker, workers: [Worker]) -> Bool {
 // What's true of every packet on the wire, however old.
 pub spec fn is_genuine(packet: Packet, workers: [Worker]) -> Bool {
   is_ring(workers) and packet.from < workers.size and match packet.body {
-    :term(number, _) =>
-      packet.to < workers.size and number < workers[packet.from].outbox.sent_to[packet.to]
+    :term(number, term) => workers[packet.from].outbox.has_sent(packet.to, number, term)
     :token(token) => token.unvisited == packet.to + 1 and is_sound(token, workers)
     :term_receipt(_) | :token_receipt(_) => true
   }

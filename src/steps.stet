@@ -24,11 +24,12 @@ pub spec fn is_step(before: Worker, after: Worker, incoming: Packet?) -> Bool {
 
 pub spec fn balance(member: Worker) -> Int { member.outbox.sent - member.inbox.received }
 
-// It never takes back a number that it has sent, or makes up one that it has received.
+// It never takes back or reuses a number that it has sent, or makes up one that it has received.
 pub spec fn keeps_numbering(before: Worker, after: Worker, incoming: Packet?) -> Bool {
   after.ring_size() == before.ring_size()
     and (every to in 0..before.ring_size() {
       after.outbox.sent_to[to] >= before.outbox.sent_to[to]
+        and before.outbox.history[to].is_prefix_of(after.outbox.history[to])
     })
     and every from in 0..before.ring_size() {
       horizon = after.inbox.from[from].horizon()
@@ -90,10 +91,10 @@ pub spec fn is_stamped(held: Token, token: Token, member: Worker) -> Bool {
     }
 }
 
-// A packet carries only a term that its sender has counted, or the token that it's passing on.
+// A packet carries only the term that was counted under its number, or the token being passed on.
 pub spec fn may_send(sender: Worker, packet: Packet) -> Bool {
   packet.from == sender.id and match packet.body {
-    :term(number, _) => packet.to < sender.ring_size() and number < sender.outbox.sent_to[packet.to]
+    :term(number, term) => sender.outbox.has_sent(packet.to, number, term)
     :token(token) => sender.station.outgoing == token and token.unvisited == packet.to + 1
     :term_receipt(_) | :token_receipt(_) => true
   }
