@@ -1,5 +1,6 @@
 // Rewrite rules, and which worker is responsible for each term.
 import splitmix
+import ./answer { Goal }
 import ./terms { Monomial, Power, Term }
 
 // A rule rewrites any term that its pattern divides. Multiplying by the rest of that term keeps the
@@ -12,7 +13,34 @@ pub type PowerTooLarge {}
 // Applies the first rule that matches, once. Returns none if no rule does. The choice depends only
 // on the monomial, so the final sum doesn't depend on when like terms are combined.
 pub fn rewrite(rules: [Rule], term: Term) -> List<Term>? {
+  // The parts are worth just what the term was, and a term is final only if it's part of the
+  // answer.
+  claim if succeeds {
+    every goal: Goal {
+      if goal.rules == rules {
+        match result {
+          some(parts) => goal.total(parts) == goal.worth(term)
+          none => term.coefficient_of(goal.target) == goal.worth(term)
+        }
+      }
+    }
+  }
+
   rule = try rules.first_where(rule => divides(rule.pattern, term.monomial))
+  parts = apply(rule, term)
+  prove every goal: Goal {
+    if goal.rules == rules { goal.total(parts) == goal.worth(term) }
+  } by {
+    answer.rewriting_keeps_worth(goal, rule, term, parts)
+  }
+
+  parts
+}
+
+fn apply(rule: Rule, term: Term) -> List<Term> {
+  require rule.pattern.size == term.monomial.size
+  claim if succeeds { answer.is_rewritten(rule, term, result) }
+
   rule.replacement.map(part => {
     Term {
       coefficient: term.coefficient.mul(part.coefficient),
@@ -22,6 +50,9 @@ pub fn rewrite(rules: [Rule], term: Term) -> List<Term>? {
 }
 
 fn divides(pattern: Monomial, monomial: Monomial) -> Bool {
+  require pattern.size == monomial.size
+  claim result == answer.matches(pattern, monomial)
+
   for symbol, power in pattern {
     if monomial[symbol] < power { return false }
   }
@@ -30,6 +61,9 @@ fn divides(pattern: Monomial, monomial: Monomial) -> Bool {
 }
 
 fn substitute(monomial: Monomial, removed: Monomial, added: Monomial) -> Monomial {
+  require monomial.size == removed.size == added.size
+  claim if succeeds { result == answer.replaced(monomial, removed, added) }
+
   var powers = List<Power>()
   for symbol, power in monomial {
     powers.push((power - removed[symbol]).checked_add(added[symbol]) else fail PowerTooLarge {})

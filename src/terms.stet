@@ -10,6 +10,10 @@ pub type Monomial = List<Power>
 
 pub data Term { coefficient: big.Integer, monomial: Monomial }
 
+pub spec fn Term.coefficient_of(self, monomial: Monomial) -> Int {
+  if @monomial == monomial { @coefficient.value() } else { 0 }
+}
+
 // A sum in which like terms are combined, and those that cancel are left out.
 pub type Polynomial { coefficients: sorted.SortedMap<Monomial, big.Integer> }
   claim @coefficients.is_valid()
