@@ -1,4 +1,5 @@
 // Numbers the terms that a worker sends, and resends each until its receipt comes.
+import ./answer { Goal }
 import ./terms { Polynomial, Term }
 
 // The most terms that are being sent to one receiver at a time. The rest wait for their turn, or
@@ -47,6 +48,7 @@ pub type Outbox {
 pub fn Outbox.new(workers: Size) -> Outbox {
   claim result.sent_to.size == workers and result.sent == 0
   claim every count in result.sent_to { count == 0 }
+  claim not result.has_backlog()
 
   Outbox {
     sent_to: List.filled(workers, Size(0)),
@@ -59,11 +61,25 @@ pub spec fn Outbox.has_sent(self, to: Int, number: Int, term: Term) -> Bool {
   0 <= to < @history.size and 0 <= number < @history[to].size and @history[to][number] == term
 }
 
+pub spec fn Outbox.sent_worth(self, goal: Goal) -> Int { @history.sum(link => goal.total(link)) }
+
+pub spec fn Outbox.backlog_worth(self, goal: Goal) -> Int {
+  @backlog.entry_list().sum(entry => entry.value.worth(goal))
+}
+
+// All that was ever posted has either been sent or is still waiting.
+pub spec fn Outbox.posted_worth(self, goal: Goal) -> Int {
+  @sent_worth(goal) + @backlog_worth(goal)
+}
+
 // A term in the backlog hasn't been counted as sent, so its worker still has work to do.
 pub fn Outbox.has_backlog(self) -> Bool { not @backlog.is_empty() }
 
 pub fn Outbox.post(edit self, to: Size, take term: Term) {
   require to < @sent_to.size
+  claim every goal: Goal {
+    @posted_worth(goal) == (old self).posted_worth(goal) + goal.worth(old term)
+  }
 
   if @in_flight[to] < window {
     @send(to, term)
@@ -79,6 +95,9 @@ fn Outbox.send(edit self, to: Size, take term: Term) {
   require to < @sent_to.size
   claim @sent == old @sent + 1
   claim @sent_to == (old @sent_to).with_item_at(to, (old @sent_to)[to] + 1)
+  claim every goal: Goal {
+    @sent_worth(goal) == (old self).sent_worth(goal) + goal.worth(old term)
+  }
 
   // It gets a number of its own, and no earlier term's number changes its meaning.
   claim @unconfirmed.get((to, (old @sent_to)[to])) == old term
@@ -95,6 +114,7 @@ fn Outbox.send(edit self, to: Size, take term: Term) {
 
 // The first receipt for a term makes room for the hardest one that's waiting.
 pub fn Outbox.confirm(edit self, to: Size, number: Size) {
+  claim every goal: Goal { @posted_worth(goal) == (old self).posted_worth(goal) }
   claim if not (old self).has_backlog() {
     @sent == old @sent and @sent_to == old @sent_to and not @has_backlog()
   }

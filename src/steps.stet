@@ -1,6 +1,7 @@
 // What one step of a worker may do, as far as detecting completion is concerned. Each of a worker's
 // methods is proved to be such a step, and safety.stet shows that no series of them can announce
 // too early.
+import ./answer { Goal }
 import ./station { Token }
 import ./worker { Packet, Worker }
 
@@ -98,4 +99,24 @@ pub spec fn may_send(sender: Worker, packet: Packet) -> Bool {
     :token(token) => sender.station.outgoing == token and token.unvisited == packet.to + 1
     :term_receipt(_) | :token_receipt(_) => true
   }
+}
+
+// What the terms in a worker's hands contribute to a final coefficient. Settled terms count just as
+// they stand, since they won't be rewritten.
+pub spec fn held_worth(member: Worker, goal: Goal) -> Int {
+  member.pending.worth(goal)
+    + member.outbox.backlog_worth(goal)
+    + member.settled.coefficient(goal.target)
+}
+
+// It gains only a term that arrives for the first time, and loses only what it sends.
+pub spec fn keeps_worth(before: Worker, after: Worker, incoming: Packet?, goal: Goal) -> Bool {
+  sent = after.outbox.sent_worth(goal) - before.outbox.sent_worth(goal)
+  held_worth(after, goal) == held_worth(before, goal) + gain(before, incoming, goal) - sent
+}
+
+pub spec fn gain(member: Worker, incoming: Packet?, goal: Goal) -> Int {
+  packet = incoming else return 0
+  arrivals = member.inbox.from.get(packet.from) else return 0
+  if packet.body is :term(number, term) and not arrivals.has(number) { goal.worth(term) } else { 0 }
 }

@@ -1,6 +1,7 @@
 // Terms with whole-number coefficients of any size, and sums of them.
 import big
 import sorted
+import ./answer { Goal }
 
 pub type Power = Int where it >= 0
 
@@ -30,6 +31,14 @@ pub spec fn Polynomial.coefficient(self, monomial: Monomial) -> Int {
   if @coefficients.get(monomial) is some(coefficient) { coefficient.value() } else { 0 }
 }
 
+pub spec fn Polynomial.worth(self, goal: Goal) -> Int {
+  opaque
+
+  claim if @is_empty() { result == 0 }
+
+  @coefficients.entries().sum(entry => entry.value.value() * goal.unit_worth(entry.key))
+}
+
 pub fn Polynomial.add(edit self, term: Term) {
   claim @coefficient(term.monomial)
     == (old self).coefficient(term.monomial) + term.coefficient.value()
@@ -37,17 +46,38 @@ pub fn Polynomial.add(edit self, term: Term) {
     other == term.monomial or @coefficient(other) == (old self).coefficient(other)
   }
 
+  claim every goal: Goal { @worth(goal) == (old self).worth(goal) + goal.worth(term) }
+
   total = match @coefficients.remove(term.monomial) {
     some(earlier) => earlier.add(term.coefficient)
     none => term.coefficient
   }
 
+  spec rest = self
+  spec before = (old self).coefficient(term.monomial)
+  spec after = total.value()
+  prove after == before + term.coefficient.value()
+  prove every goal: Goal {
+    @worth(goal) == (old self).worth(goal) - before * goal.unit_worth(term.monomial)
+  }
+
+  prove every goal: Goal {
+    after * goal.unit_worth(term.monomial)
+      == before * goal.unit_worth(term.monomial) + goal.worth(term)
+  }
+
   if not total.is_zero() { _ = @coefficients.put(term.monomial, total) }
+  prove every goal: Goal {
+    @worth(goal) == rest.worth(goal) + after * goal.unit_worth(term.monomial)
+  }
 }
 
 pub fn Polynomial.take_hardest(edit self) -> Term? {
   claim (result is none) == (old self).is_empty()
   claim if result is none { @is_empty() }
+  claim if result is some(term) {
+    every goal: Goal { @worth(goal) == (old self).worth(goal) - goal.worth(term) }
+  }
 
   hardest = try @coefficients.pop_last()
   Term { coefficient: hardest.value, monomial: hardest.key }

@@ -1,11 +1,12 @@
 // The rules that each worker follows. A worker sees only its own state and the packets that reach
 // it, and whoever drives it may call its methods in any order.
+import ./answer { Goal }
 import ./inbox { Inbox }
 import ./leader { Leader }
 import ./outbox { Outbox }
 import ./rewriting { Rule }
 import ./station { Station, Token }
-import ./steps { is_new, is_step, may_send }
+import ./steps { is_new, is_step, keeps_worth, may_send }
 import ./terms { Monomial, Polynomial, Term }
 
 pub data Packet { from: Size, to: Size, body: Body }
@@ -90,6 +91,7 @@ pub fn Worker.has_announced(self) -> Bool {
 pub fn Worker.receive(edit self, take packet: Packet) -> Packet? {
   require packet.from < @ring_size()
   claim is_step(old self, self, old packet)
+  claim every goal: Goal { keeps_worth(old self, self, old packet, goal) }
   claim if result is some(receipt) { may_send(self, receipt) }
 
   // A term is counted and added on its first arrival, and a repeat changes neither.
@@ -135,6 +137,10 @@ fn Worker.receive_term(edit self, sender: Size, number: Size, term: Term) {
 // Returns the packet that it sends, if any.
 pub fn Worker.act(edit self, action: Action, rules: [Rule], now: Int) -> Packet? {
   claim is_step(old self, self, none)
+  claim every goal: Goal {
+    if goal.rules == rules { keeps_worth(old self, self, none, goal) }
+  }
+
   claim if succeeds and result is some(packet) { may_send(self, packet) }
 
   match action {
@@ -153,6 +159,11 @@ pub fn Worker.act(edit self, action: Action, rules: [Rule], now: Int) -> Packet?
 pub fn Worker.work(edit self, rules: [Rule]) {
   claim is_step(old self, self, none)
 
+  // Each part is kept or posted exactly once, and a term that can't be rewritten is put back.
+  claim every goal: Goal {
+    if goal.rules == rules { keeps_worth(old self, self, none, goal) }
+  }
+
   term = @pending.take_hardest() else return
   rewritten = rewriting.rewrite(rules, term) catch e {
     @pending.add(term)  // The worker mustn't pass for idle.
@@ -164,7 +175,16 @@ pub fn Worker.work(edit self, rules: [Rule]) {
     return
   }
 
-  for part in take parts {
+  spec all_parts = parts
+  spec before = self
+  for at, part in take parts {
+    invariant every goal: Goal {
+      @pending.worth(goal) + @outbox.posted_worth(goal)
+        == before.pending.worth(goal)
+          + before.outbox.posted_worth(goal)
+          + goal.total(all_parts[..at])
+    }
+
     owner = rewriting.owner(part.monomial, @ring_size())
     if owner == @id { @pending.add(part) } else { @outbox.post(owner, part) }
   }
