@@ -1,6 +1,8 @@
 // All the workers, and the packets that are on the wire between them. Its caller decides what
 // happens next, and may lose, duplicate, delay or reorder any packet.
+import ./answer { Goal }
 import ./leader { Leader }
+import ./ledger
 import ./rewriting { Rule }
 import ./safety
 import ./steps
@@ -12,28 +14,49 @@ pub type PacketId = Size
 pub type Cluster {
   pub readonly workers: List<Worker>,
   pub readonly wire: Map<PacketId, Packet> = Map(),
-  rules: List<Rule>,
+  pub readonly rules: List<Rule>,
+  pub readonly formula: ProofOnly<List<Term>>,
   next_id: PacketId = 0,
 }
   claim safety.is_safe(@workers)
   claim every _, packet in @wire { safety.is_genuine(packet, @workers) }
 
+  // No part of the formula is ever lost or doubled.
+  claim every goal: Goal {
+    if goal.rules == @rules { ledger.worth(@workers, goal) == goal.total(@formula) }
+  }
+  claim every method { @rules == old @rules and @formula == old @formula }
+
 // Each worker starts with the terms of the formula that it's responsible for.
 pub fn Cluster.new(take rules: List<Rule>, formula: [Term], size: Size, timeout: Int) -> Cluster {
   require size >= 1
+  claim result.rules == old rules and result.formula == formula
 
   var shares = List.filled(size, Polynomial())
-  for term in formula { shares[rewriting.owner(term.monomial, size)].add(term) }
+  for at, term in formula {
+    invariant every goal: Goal {
+      shares.sum(share => share.worth(goal)) == goal.total(formula[..at])
+    }
+
+    shares[rewriting.owner(term.monomial, size)].add(term)
+  }
 
   var workers = List<Worker>()
   for id in 0..size {
     invariant workers.size == id and every at, member in workers { steps.is_new(member, at, size) }
+    invariant every at, member in workers { identical(member.pending, shares[at]) }
 
     workers.push(Worker(id, size, shares[id], timeout))
   }
 
   proof safety.start_is_safe(workers)
-  Cluster { workers, rules }
+  prove every goal: Goal { ledger.worth(workers, goal) == goal.total(formula) } by {
+    ledger.all_is_pending_at_start(workers, goal)
+    prove workers.sum(member => member.pending.worth(goal))
+      == shares.sum(share => share.worth(goal))
+  }
+
+  Cluster { workers, rules, formula: proof_only(formula) }
 }
 
 pub fn Cluster.leader(self) -> read Leader {
@@ -57,11 +80,11 @@ pub fn Cluster.act(edit self, at: Size, action: Action, now: Int) -> PacketId? {
 
   spec before = @workers
   sent = @workers[at].act(action, @rules, now) catch e {
-    proof safety.step_is_safe(before, at, @workers[at], none)
+    proof step_keeps_claims(before, at, @workers[at], none)
     fail e
   }
 
-  proof safety.step_is_safe(before, at, @workers[at], none)
+  proof step_keeps_claims(before, at, @workers[at], none)
   @put_on_wire(try sent)
 }
 
@@ -72,8 +95,31 @@ pub fn Cluster.deliver(edit self, id: PacketId) -> PacketId? {
   spec before = @workers
   spec delivered = packet
   receipt = @workers[at].receive(packet)
-  proof safety.step_is_safe(before, at, @workers[at], delivered)
+  proof step_keeps_claims(before, at, @workers[at], delivered)
   @put_on_wire(try receipt)
+}
+
+proof fn step_keeps_claims(before: [Worker], at: Int, member: Worker, incoming: Packet?) {
+  require safety.is_safe(before), 0 <= at < before.size, steps.is_step(before[at], member, incoming)
+  require if incoming is some(packet) { packet.to == at and safety.is_genuine(packet, before) }
+
+  spec after = before.with_item_at(at, member)
+  claim safety.is_safe(after)
+  claim every packet: Packet {
+    if safety.is_genuine(packet, before) or steps.may_send(member, packet) {
+      safety.is_genuine(packet, after)
+    }
+  }
+
+  claim every goal: Goal {
+    if steps.keeps_worth(before[at], member, incoming, goal) {
+      ledger.worth(after, goal) == ledger.worth(before, goal)
+    }
+  } by {
+    ledger.step_keeps_worth(before, at, member, incoming, goal)
+  }
+
+  safety.step_is_safe(before, at, member, incoming)
 }
 
 pub fn Cluster.lose(edit self, id: PacketId) { _ = @wire.swap_remove(id) }

@@ -32,7 +32,7 @@ pub spec fn is_ring(workers: [Worker]) -> Bool {
 }
 
 // Nothing has arrived that wasn't sent.
-spec fn links_agree(workers: [Worker]) -> Bool {
+pub spec fn links_agree(workers: [Worker]) -> Bool {
   is_ring(workers) and every from in 0..workers.size {
     every to in 0..workers.size {
       workers[to].inbox.from[from].horizon() <= workers[from].outbox.sent_to[to]

@@ -1,6 +1,6 @@
-// What one step of a worker may do, as far as detecting completion is concerned. Each of a worker's
-// methods is proved to be such a step, and safety.stet shows that no series of them can announce
-// too early.
+// What one step of a worker may do. Each of a worker's methods is proved to be such a step.
+// safety.stet shows that no series of them can announce too early, and ledger.stet that none can
+// change the answer.
 import ./answer { Goal }
 import ./station { Token }
 import ./worker { Packet, Worker }
@@ -9,6 +9,9 @@ pub spec fn is_new(member: Worker, id: Int, workers: Int) -> Bool {
   member.id == id
     and member.ring_size() == workers
     and (every arrivals in member.inbox.from { arrivals.horizon() == 0 })
+    and (every count in member.outbox.sent_to { count == 0 })
+    and not member.outbox.has_backlog()
+    and member.settled.is_empty()
     and member.station.last_round == 0
     and member.station.held is none
     and (if member.station.outgoing is some(token) { is_fresh(token, member) })
@@ -19,6 +22,7 @@ pub spec fn is_step(before: Worker, after: Worker, incoming: Packet?) -> Bool {
   after.id == before.id
     and after.ring_size() == before.ring_size()
     and keeps_numbering(before, after, incoming)
+    and keeps_arrivals(before, after, incoming)
     and keeps_counts(before, after)
     and keeps_tokens(before, after, incoming)
 }
@@ -40,6 +44,21 @@ pub spec fn keeps_numbering(before: Worker, after: Worker, incoming: Packet?) ->
           and packet.body is :term(number, _)
           and horizon == number + 1)
     }
+}
+
+// It notes the number of the term that reaches it, if any, and no other.
+pub spec fn keeps_arrivals(before: Worker, after: Worker, incoming: Packet?) -> Bool {
+  after.ring_size() == before.ring_size() and every from in 0..before.ring_size() {
+    every number: Size {
+      after.inbox.from[from].has(number)
+        == (number == number_from(incoming, from) or before.inbox.from[from].has(number))
+    }
+  }
+}
+
+pub spec fn number_from(incoming: Packet?, from: Int) -> Size? {
+  packet = try incoming
+  if packet.from == from and packet.body is :term(number, _) { number } else { none }
 }
 
 // Only a new term wakes an idle worker, and that's noted. Only an active worker sends terms.
