@@ -6,7 +6,7 @@ import ./ledger
 import ./rewriting { Rule }
 import ./safety
 import ./steps
-import ./terms { Polynomial, Term }
+import ./terms { Monomial, Polynomial, Term, coefficient_in }
 import ./worker { Action, Packet, Worker }
 
 pub type PacketId = Size
@@ -137,9 +137,23 @@ fn Cluster.put_on_wire(edit self, take packet: Packet) -> PacketId {
 
 // The terms that no rule matches, from every worker. Once the leader announces, it's the answer.
 pub fn Cluster.settled(self) -> List<Term> {
+  claim terms.is_combined(result)
+  claim every goal: Goal {
+    if @workers[0].has_announced() and goal.rules == @rules {
+      coefficient_in(result, goal.target) == goal.total(@formula)
+    }
+  } by {
+    safety.announcement_is_true(@workers)
+    ledger.all_is_settled_at_end(@workers, goal)
+  }
+
   var sum = Polynomial()
-  for member in @workers {
-    for term in member.settled.terms() { sum.add(term) }
+  for at, member in @workers {
+    invariant every monomial: Monomial {
+      sum.coefficient(monomial) == @workers[..at].sum(done => done.settled.coefficient(monomial))
+    }
+
+    sum.add_all(member.settled.terms())
   }
 
   sum.terms()

@@ -39,8 +39,13 @@ pub type Simulation {
   arrivals: Heap<(Int, PacketId)> = Heap(),  // by tick
   lost_tokens: Map<Size, Size> = Map(),      // the last worker to crash with each round's token
 }
+  claim every method {
+    @cluster.rules == old @cluster.rules and @cluster.formula == old @cluster.formula
+  }
 
 pub fn Simulation.new(given: Problem, take conditions: Conditions) -> Simulation {
+  claim result.cluster.rules == given.rules and result.cluster.formula == given.formula
+
   slowest_lap = conditions.workers * conditions.max_delay
   Simulation {
     cluster: Cluster(

@@ -15,9 +15,22 @@ pub spec fn Term.coefficient_of(self, monomial: Monomial) -> Int {
   if @monomial == monomial { @coefficient.value() } else { 0 }
 }
 
+pub spec fn coefficient_in(sum: [Term], monomial: Monomial) -> Int {
+  sum.sum(term => term.coefficient_of(monomial))
+}
+
+// No monomial is listed twice, and none with a coefficient of 0.
+pub spec fn is_combined(sum: [Term]) -> Bool {
+  every at, term in sum {
+    term.coefficient.value() != 0
+      and every earlier in 0..at { sum[earlier].monomial != term.monomial }
+  }
+}
+
 // A sum in which like terms are combined, and those that cancel are left out.
 pub type Polynomial { coefficients: sorted.SortedMap<Monomial, big.Integer> }
   claim @coefficients.is_valid()
+  claim every entry in @coefficients.entries() { entry.value.value() != 0 }
 
 pub fn Polynomial.new() -> Polynomial {
   claim result.is_empty()
@@ -72,6 +85,21 @@ pub fn Polynomial.add(edit self, term: Term) {
   }
 }
 
+pub fn Polynomial.add_all(edit self, sum: [Term]) {
+  claim every monomial: Monomial {
+    @coefficient(monomial) == (old self).coefficient(monomial) + coefficient_in(sum, monomial)
+  }
+
+  for at, term in sum {
+    invariant every monomial: Monomial {
+      @coefficient(monomial)
+        == (old self).coefficient(monomial) + coefficient_in(sum[..at], monomial)
+    }
+
+    @add(term)
+  }
+}
+
 pub fn Polynomial.take_hardest(edit self) -> Term? {
   claim (result is none) == (old self).is_empty()
   claim if result is none { @is_empty() }
@@ -85,5 +113,33 @@ pub fn Polynomial.take_hardest(edit self) -> Term? {
 
 // Lists the terms from the hardest to the simplest.
 pub fn Polynomial.terms(self) -> List<Term> {
-  @coefficients.iter().descending().map((monomial, coefficient) => Term { coefficient, monomial })
+  claim is_combined(result)
+  claim every monomial: Monomial { coefficient_in(result, monomial) == @coefficient(monomial) } by {
+    listed_once(result, monomial)
+  }
+
+  listed =
+    @coefficients.iter().descending().map((monomial, coefficient) => Term { coefficient, monomial })
+  spec entries = @coefficients.entries()
+  prove listed.size == entries.size
+  prove every at, term in listed {
+    entry = entries[entries.size - 1 - at]
+    term.monomial == entry.key and term.coefficient == entry.value
+  }
+
+  prove every at, entry in entries { listed[entries.size - 1 - at].monomial == entry.key }
+  prove every term in listed { term.coefficient.value() == @coefficient(term.monomial) }
+  prove is_combined(listed)
+  listed
+}
+
+proof fn listed_once(sum: [Term], monomial: Monomial) {
+  require is_combined(sum)
+  claim every term in sum {
+    if term.monomial == monomial { coefficient_in(sum, monomial) == term.coefficient.value() }
+  }
+
+  claim coefficient_in(sum, monomial) == 0 or any term in sum { term.monomial == monomial }
+
+  if sum.size > 0 { listed_once(sum[..sum.size - 1], monomial) }
 }
