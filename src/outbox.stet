@@ -32,6 +32,11 @@ pub type Outbox {
     and every to, count in @sent_to { @history[to].size == count }
   claim every key, term in @unconfirmed { @has_sent(key.0, key.1, term) }
 
+  // An unconfirmed term always has another try coming.
+  claim every key, _ in @unconfirmed {
+    any due in @schedule.items() { due.to == key.0 and due.number == key.1 }
+  }
+
   // A number never changes its meaning.
   claim every method {
     @history.size == old @history.size
@@ -59,6 +64,10 @@ pub fn Outbox.new(workers: Size) -> Outbox {
 
 pub spec fn Outbox.has_sent(self, to: Int, number: Int, term: Term) -> Bool {
   0 <= to < @history.size and 0 <= number < @history[to].size and @history[to][number] == term
+}
+
+pub spec fn Outbox.is_confirmed(self, to: Size, number: Size) -> Bool {
+  to < @sent_to.size and number < @sent_to[to] and not @unconfirmed.has((to, number))
 }
 
 pub spec fn Outbox.sent_worth(self, goal: Goal) -> Int { @history.sum(link => goal.total(link)) }

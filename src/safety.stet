@@ -18,6 +18,7 @@ pub spec fn is_finished(workers: [Worker]) -> Bool {
 pub spec fn is_safe(workers: [Worker]) -> Bool {
   is_ring(workers)
     and links_agree(workers)
+    and receipts_are_true(workers)
     and (every member in workers { member.station.last_round >= workers[0].station.last_round })
     and (every member in workers { has_sound_tokens(member, workers) })
     and if workers[0].has_announced() { is_quiet(workers) }
@@ -40,6 +41,19 @@ pub spec fn links_agree(workers: [Worker]) -> Bool {
   }
 }
 
+// No term is given up by its sender before it has arrived.
+spec fn receipts_are_true(workers: [Worker]) -> Bool {
+  is_ring(workers) and every from in 0..workers.size {
+    every to in 0..workers.size {
+      every number: Size {
+        if workers[from].outbox.is_confirmed(to, number) {
+          workers[to].inbox.from[from].has(number)
+        }
+      }
+    }
+  }
+}
+
 spec fn total_balance(workers: [Worker]) -> Int { workers.sum(member => balance(member)) }
 
 spec fn is_quiet(workers: [Worker]) -> Bool {
@@ -57,7 +71,9 @@ pub spec fn is_genuine(packet: Packet, workers: [Worker]) -> Bool {
   is_ring(workers) and packet.from < workers.size and match packet.body {
     :term(number, term) => workers[packet.from].outbox.has_sent(packet.to, number, term)
     :token(token) => token.unvisited == packet.to + 1 and is_sound(token, workers)
-    :term_receipt(_) | :token_receipt(_) => true
+    :term_receipt(number) =>
+      packet.to < workers.size and workers[packet.from].inbox.from[packet.to].has(number)
+    :token_receipt(_) => true
   }
 }
 

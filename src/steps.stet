@@ -23,6 +23,7 @@ pub spec fn is_step(before: Worker, after: Worker, incoming: Packet?) -> Bool {
     and after.ring_size() == before.ring_size()
     and keeps_numbering(before, after, incoming)
     and keeps_arrivals(before, after, incoming)
+    and keeps_unconfirmed(before, after, incoming)
     and keeps_counts(before, after)
     and keeps_tokens(before, after, incoming)
 }
@@ -59,6 +60,20 @@ pub spec fn keeps_arrivals(before: Worker, after: Worker, incoming: Packet?) -> 
 pub spec fn number_from(incoming: Packet?, from: Int) -> Size? {
   packet = try incoming
   if packet.from == from and packet.body is :term(number, _) { number } else { none }
+}
+
+// It gives up a term that it has sent only for that term's own receipt.
+pub spec fn keeps_unconfirmed(before: Worker, after: Worker, incoming: Packet?) -> Bool {
+  every to: Size {
+    every number: Size {
+      if after.outbox.is_confirmed(to, number) {
+        before.outbox.is_confirmed(to, number)
+          or (incoming is some(packet)
+            and packet.from == to
+            and packet.body == :term_receipt(number))
+      }
+    }
+  }
 }
 
 // Only a new term wakes an idle worker, and that's noted. Only an active worker sends terms.
@@ -112,11 +127,14 @@ pub spec fn is_stamped(held: Token, token: Token, member: Worker) -> Bool {
 }
 
 // A packet carries only the term that was counted under its number, or the token being passed on.
+// A receipt is only given for a term that has arrived.
 pub spec fn may_send(sender: Worker, packet: Packet) -> Bool {
   packet.from == sender.id and match packet.body {
     :term(number, term) => sender.outbox.has_sent(packet.to, number, term)
     :token(token) => sender.station.outgoing == token and token.unvisited == packet.to + 1
-    :term_receipt(_) | :token_receipt(_) => true
+    :term_receipt(number) =>
+      packet.to < sender.ring_size() and sender.inbox.from[packet.to].has(number)
+    :token_receipt(_) => true
   }
 }
 
