@@ -37,6 +37,11 @@ pub type Outbox {
     any due in @schedule.items() { due.to == key.0 and due.number == key.1 }
   }
 
+  // A link never has more than its window in flight.
+  claim @in_flight.size == @sent_to.size and every to, count in @in_flight {
+    count <= window and count == @unconfirmed.entry_list().count(entry => entry.key.0 == to)
+  }
+
   // A number never changes its meaning.
   claim every method {
     @history.size == old @history.size
@@ -84,8 +89,15 @@ pub spec fn Outbox.posted_worth(self, goal: Goal) -> Int {
 // A term in the backlog hasn't been counted as sent, so its worker still has work to do.
 pub fn Outbox.has_backlog(self) -> Bool { not @backlog.is_empty() }
 
+// Each backlog has receipts to come that will move it along. Worker claims this, and Outbox
+// doesn't, since it's false as `confirm` calls `send`.
+pub spec fn Outbox.waits_only_for_full_links(self) -> Bool {
+  every to, waiting in @backlog { @in_flight.get(to) == window and not waiting.is_empty() }
+}
+
 pub fn Outbox.post(edit self, to: Size, take term: Term) {
   require to < @sent_to.size
+  claim if (old self).waits_only_for_full_links() { @waits_only_for_full_links() }
   claim every goal: Goal {
     @posted_worth(goal) == (old self).posted_worth(goal) + goal.worth(old term)
   }
@@ -102,6 +114,7 @@ pub fn Outbox.post(edit self, to: Size, take term: Term) {
 // A term is counted here, once, however often it's transmitted later.
 fn Outbox.send(edit self, to: Size, take term: Term) {
   require to < @sent_to.size
+  proved require @in_flight[to] < window
   claim @sent == old @sent + 1
   claim @sent_to == (old @sent_to).with_item_at(to, (old @sent_to)[to] + 1)
   claim every goal: Goal {
@@ -123,6 +136,7 @@ fn Outbox.send(edit self, to: Size, take term: Term) {
 
 // The first receipt for a term makes room for the hardest one that's waiting.
 pub fn Outbox.confirm(edit self, to: Size, number: Size) {
+  claim if (old self).waits_only_for_full_links() { @waits_only_for_full_links() }
   claim every goal: Goal { @posted_worth(goal) == (old self).posted_worth(goal) }
   claim if not (old self).has_backlog() {
     @sent == old @sent and @sent_to == old @sent_to and not @has_backlog()

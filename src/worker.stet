@@ -32,6 +32,7 @@ pub type Worker {
 }
   claim @id < @inbox.from.size == @outbox.sent_to.size
   claim (@leader is not none) == (@id == 0)
+  claim @outbox.waits_only_for_full_links()
 
   // It never forgets that a term has arrived.
   claim every method {
@@ -159,7 +160,7 @@ pub fn Worker.act(edit self, action: Action, rules: [Rule], now: Int) -> Packet?
 pub fn Worker.work(edit self, rules: [Rule]) {
   claim is_step(old self, self, none)
 
-  // Each part is kept or posted exactly once, and a term that can't be rewritten is put back.
+  // Nothing is lost, even if the rewrite fails.
   claim every goal: Goal {
     if goal.rules == rules { keeps_worth(old self, self, none, goal) }
   }
@@ -175,14 +176,23 @@ pub fn Worker.work(edit self, rules: [Rule]) {
     return
   }
 
-  spec all_parts = parts
-  spec before = self
+  @hand_out(parts)
+}
+
+fn Worker.hand_out(edit self, take parts: List<Term>) {
+  // Each part is kept or posted exactly once. With no rules, a worth is just a coefficient.
+  claim every goal: Goal {
+    @pending.worth(goal) + @outbox.posted_worth(goal)
+      == (old @pending).worth(goal) + (old @outbox).posted_worth(goal) + goal.total(old parts)
+  }
+
   for at, part in take parts {
+    invariant @outbox.waits_only_for_full_links()
     invariant every goal: Goal {
       @pending.worth(goal) + @outbox.posted_worth(goal)
-        == before.pending.worth(goal)
-          + before.outbox.posted_worth(goal)
-          + goal.total(all_parts[..at])
+        == (old @pending).worth(goal)
+          + (old @outbox).posted_worth(goal)
+          + goal.total((old parts)[..at])
     }
 
     owner = rewriting.owner(part.monomial, @ring_size())
