@@ -61,7 +61,6 @@ pub proof fn rewriting_keeps_worth(goal: Goal, rule: Rule, term: Term, parts: [T
   claim goal.total(parts) == goal.worth(term)
 
   first_parts_keep_worth(goal, rule, term, parts, parts.size)
-  unfold goal.unit_worth(term.monomial) 1
 }
 
 proof fn first_parts_keep_worth(goal: Goal, rule: Rule, term: Term, parts: [Term], count: Int) {
@@ -70,12 +69,7 @@ proof fn first_parts_keep_worth(goal: Goal, rule: Rule, term: Term, parts: [Term
   claim goal.total(parts[..count])
     == term.coefficient.value() * goal.parts_worth(term.monomial, rule, count)
 
-  if count > 0 {
-    first_parts_keep_worth(goal, rule, term, parts, count - 1)
-    prove goal.total(parts[..count])
-      == goal.total(parts[..count - 1]) + goal.worth(parts[count - 1])
-    unfold goal.parts_worth(term.monomial, rule, count) 1
-  }
+  if count > 0 { first_parts_keep_worth(goal, rule, term, parts, count - 1) }
 }
 
 // The rest shows that the patient person finishes. Read the powers as the digits of a number, in a
@@ -118,8 +112,6 @@ proof fn rewriting_simplifies(rules: [Rule], rule: Rule, part: Term, powers: [In
   require rules.has(rule), rule.replacement.has(part), matches(rule.pattern, powers)
   claim hardness(replaced(powers, rule.pattern, part.monomial), rules) < hardness(powers, rules)
 
-  prove degree(part.monomial) <= added_powers(rule) < base_for(rules)
-
   after = replaced(powers, rule.pattern, part.monomial)
   prove any drop in 0..powers.size { drops_first_at(part.monomial, rule.pattern, drop) }
   prove every drop in 0..powers.size {
@@ -145,8 +137,5 @@ proof fn first_drop_decides(after: [Int], before: [Int], drop: Int, base: Int) {
   last = after.size - 1
   if drop < last {
     first_drop_decides(after[..last], before[..last], drop, base)
-    prove (as_number(after[..last], base) + 1) * base <= as_number(before[..last], base) * base
-  } else {
-    prove after[..last] == before[..last]
   }
 }

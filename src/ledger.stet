@@ -42,11 +42,7 @@ proof fn sending_adds(sent: [Term], later: [Term], arrivals: Arrivals, goal: Goa
   claim yet_to_arrive(later, arrivals, goal)
     == yet_to_arrive(sent, arrivals, goal) + goal.total(later) - goal.total(sent)
 
-  if later.size > sent.size {
-    sending_adds(sent, later[..later.size - 1], arrivals, goal)
-  } else {
-    prove later == sent
-  }
+  if later.size > sent.size { sending_adds(sent, later[..later.size - 1], arrivals, goal) }
 }
 
 proof fn arriving_removes(
@@ -144,8 +140,6 @@ proof fn step_changes_sender(
   prove ids.sum(to => goal.total(earlier[to])) == before[from].outbox.sent_worth(goal)
   prove ids.sum(to => in_transit(from, to, after, goal) - goal.total(later[to]))
     == in_transit_from(from, after, goal) - ids.sum(to => goal.total(later[to]))
-  prove ids.sum(to => in_transit(from, to, before, goal) - goal.total(earlier[to]))
-    == in_transit_from(from, before, goal) - ids.sum(to => goal.total(earlier[to]))
 }
 
 pub proof fn step_keeps_worth(
@@ -203,22 +197,14 @@ pub proof fn all_is_pending_at_start(workers: [Worker], goal: Goal) {
   prove every member in workers { held_worth(member, goal) == member.pending.worth(goal) }
 }
 
-proof fn nothing_is_left(sent: [Term], arrivals: Arrivals, goal: Goal) {
-  require every number in 0..sent.size { arrivals.has(number) }
-  claim yet_to_arrive(sent, arrivals, goal) == 0
-}
-
 pub proof fn all_is_settled_at_end(workers: [Worker], goal: Goal) {
   require is_ring(workers), is_finished(workers)
   claim worth(workers, goal) == workers.sum(member => member.settled.coefficient(goal.target))
 
   prove every from in 0..workers.size {
     every to in 0..workers.size { in_transit(from, to, workers, goal) == 0 }
-  } by {
-    nothing_is_left(workers[from].outbox.history[to], workers[to].inbox.from[from], goal)
   }
 
-  prove every from in 0..workers.size { in_transit_from(from, workers, goal) == 0 }
   prove every member in workers {
     held_worth(member, goal) == member.settled.coefficient(goal.target)
   }

@@ -132,7 +132,6 @@ proof fn sender_counts_transit(from: Int, workers: [Worker]) {
     has_all_arrived(from, workers)
   }
 
-  ids = range_list(0, workers.size)
   sent_to = workers[from].outbox.sent_to
   prove every to in 0..workers.size {
     arrivals = workers[to].inbox.from[from]
@@ -141,11 +140,10 @@ proof fn sender_counts_transit(from: Int, workers: [Worker]) {
         every number in 0..sent_to[to] { arrivals.has(number) }
       }
   } by {
+    // Nothing arrives twice, so a link's counts can only match if it has no gap.
     inbox.count_shows_gaps(workers[to].inbox.from[from])
   }
 
-  prove workers[from].outbox.sent - arrived_from(from, workers)
-    == ids.sum(to => sent_to[to] - arrived(from, to, workers))
   prove if arrived_from(from, workers) == workers[from].outbox.sent {
     every to in 0..workers.size { workers[to].inbox.from[from].count() == sent_to[to] }
   }

@@ -66,17 +66,13 @@ pub fn Polynomial.add(edit self, term: Term) {
     none => term.coefficient
   }
 
+  // Only this monomial's entry changes: the old one's worth goes, and the new one's is added.
   spec rest = self
   spec before = (old self).coefficient(term.monomial)
   spec after = total.value()
   prove after == before + term.coefficient.value()
   prove every goal: Goal {
     @worth(goal) == (old self).worth(goal) - before * goal.unit_worth(term.monomial)
-  }
-
-  prove every goal: Goal {
-    after * goal.unit_worth(term.monomial)
-      == before * goal.unit_worth(term.monomial) + goal.worth(term)
   }
 
   if not total.is_zero() { _ = @coefficients.put(term.monomial, total) }
@@ -114,32 +110,7 @@ pub fn Polynomial.take_hardest(edit self) -> Term? {
 // Lists the terms from the hardest to the simplest.
 pub fn Polynomial.terms(self) -> List<Term> {
   claim is_combined(result)
-  claim every monomial: Monomial { coefficient_in(result, monomial) == @coefficient(monomial) } by {
-    listed_once(result, monomial)
-  }
+  claim every monomial: Monomial { coefficient_in(result, monomial) == @coefficient(monomial) }
 
-  listed =
-    @coefficients.iter().descending().map((monomial, coefficient) => Term { coefficient, monomial })
-  spec entries = @coefficients.entries()
-  prove listed.size == entries.size
-  prove every at, term in listed {
-    entry = entries[entries.size - 1 - at]
-    term.monomial == entry.key and term.coefficient == entry.value
-  }
-
-  prove every at, entry in entries { listed[entries.size - 1 - at].monomial == entry.key }
-  prove every term in listed { term.coefficient.value() == @coefficient(term.monomial) }
-  prove is_combined(listed)
-  listed
-}
-
-proof fn listed_once(sum: [Term], monomial: Monomial) {
-  require is_combined(sum)
-  claim every term in sum {
-    if term.monomial == monomial { coefficient_in(sum, monomial) == term.coefficient.value() }
-  }
-
-  claim coefficient_in(sum, monomial) == 0 or any term in sum { term.monomial == monomial }
-
-  if sum.size > 0 { listed_once(sum[..sum.size - 1], monomial) }
+  @coefficients.iter().descending().map((monomial, coefficient) => Term { coefficient, monomial })
 }

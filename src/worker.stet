@@ -186,15 +186,7 @@ fn Worker.hand_out(edit self, take parts: List<Term>) {
       == (old @pending).worth(goal) + (old @outbox).posted_worth(goal) + goal.total(old parts)
   }
 
-  for at, part in take parts {
-    invariant @outbox.waits_only_for_full_links()
-    invariant every goal: Goal {
-      @pending.worth(goal) + @outbox.posted_worth(goal)
-        == (old @pending).worth(goal)
-          + (old @outbox).posted_worth(goal)
-          + goal.total((old parts)[..at])
-    }
-
+  for part in take parts {
     owner = rewriting.owner(part.monomial, @ring_size())
     if owner == @id { @pending.add(part) } else { @outbox.post(owner, part) }
   }
