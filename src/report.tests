@@ -16,9 +16,9 @@ fn random_conditions(edit rng: random.Rng, seed: u64) -> Conditions {
     seed,
     loss: 25 * rng.below(4),
     duplicates: 50 * rng.below(3),
-    max_delay: u32(rng.between(1, 6)),
+    max_delay: u32(rng.between(1, rng.between(1, 24))),
     outages,
-    timeout: if rng.below(5) == 0 { none } else { u32(rng.between(1, 20)) },
+    timeout: if rng.below(5) == 0 { none } else { u32(rng.between(1, rng.between(1, 20))) },
   }
 }
 
@@ -44,9 +44,11 @@ fn checked_rounds(seed: u64) -> List<Text> {
 
 test "every round is reported as an onlooker saw it" (seed: u64) { _ = checked_rounds(seed) }
 
+// It takes this many runs to meet the rare cases, such as a copy of a token that outlives a crash.
 test "the onlooker's runs meet every kind of round" {
+  set_time_limit(120s)
   var lines = List<Text>()
-  for seed in 0..500 { lines.append(checked_rounds(u64(seed))) }
+  for seed in 0..10_000 { lines.append(checked_rounds(u64(seed))) }
   kinds: List<Str> = [
     "sent but",
     "was woken since",
@@ -59,5 +61,5 @@ test "the onlooker's runs meet every kind of round" {
     "came back",
     "looking conclusive",
   ]
-  expect kinds.filter(kind => lines.count(line => line.contains(kind)) < 10) == []
+  expect kinds.filter(kind => lines.count(line => line.contains(kind)) < 100) == []
 }
