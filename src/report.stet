@@ -7,6 +7,8 @@ import ./terms { Term }
 
 // Coefficients are shown only after an announcement, since until then they could still change.
 pub fn describe(run: Simulation, symbols: [Text]) -> Text {
+  claim if not run.cluster.workers[0].has_announced() { coefficients never called }
+
   head = run.cluster.leader()
   var text = ""
   for round in head.earlier {
