@@ -74,14 +74,23 @@ repeats are ignored. A token that's overdue is replaced, though the old one may 
 So unlike the textbook's, this token never clears a worker's mark, which its replacement may need.
 It asks who was woken since the last round that came home.
 
-src/worker.stet has the rules that a worker follows, src/simulation.stet has the network and the
-faults, and src/safety.stet has the argument for the first rule below.
+src/worker.stet has the rules that a worker follows, and src/simulation.stet has the network and the
+faults. src/safety.stet argues that the announcement is never early. src/answer.stet defines the
+right coefficients, and src/ledger.stet argues that the workers get them.
 
 ## What's proved
 
 These hold for any number of workers, any order of their steps, and any loss, duplication, delay or
-outage.
+outage. They don't say that a run ends, or that it can't panic or run out of memory.
 
+- Once completion is announced, the workers' coefficients are exactly those that you'd get by
+  rewriting each term on its own to the end, and then adding up. Like terms are combined, and none
+  has a coefficient of 0. This proof starts from the rules and the formula as they were read, and
+  stops at the list of terms that the report is given.
+- No coefficient is dropped or doubled on its way. Each part of a rewritten term is kept or posted
+  once, and what's posted has been sent or is still in a backlog. After every step, the terms that
+  the workers hold and those in transit would simplify to the same answer as the formula.
+- Every copy on the wire carries the term that was sent under its number.
 - Completion is never announced while a worker is active, or while a term that was sent has yet to
   be taken in. Any term that's still on the wire then is a repeat.
 - A term's first arrival adds 1 to the receiver's count, and adds its coefficient to the terms that
@@ -89,16 +98,25 @@ outage.
   Resending a term doesn't count it again.
 - Only the current round's token can announce. A timeout that replaces a token also ends its round,
   and worker 0 never goes back to an earlier one.
+- A term that was sent stays on its sender's schedule for resending until it has arrived. A link
+  never has more unconfirmed terms than its limit, and others wait only while it's full.
+- The report has no table of coefficients unless completion was announced.
 
 ## What's only tested
 
-- That the final coefficients are right. They're compared with a plain model's on random problems
-  with random faults, and with the multinomial theorem on expansions of up to 23,426 terms.
-- That completion is announced in the end.
-- The reasons that are given for each round, reading the problem, and printing the report.
+- That completion is announced in the end, that resending happens on time, and that a rewrite fails
+  only if a power is too large.
+- What's said of each round, including where a timed-out token was. An onlooker watches over 10,000
+  random runs with every kind of fault, and writes each round's line for itself.
+- That each term goes to the worker that's responsible for it. The answer doesn't depend on that.
+- Reading the problem, printing the report, the order of its terms, and the exit codes. The printed
+  coefficients are compared with the multinomial theorem on expansions of up to 23,426 terms.
+
+As a check on the proof's definition of the right answer, the coefficients are also compared with a
+plain model's, on random problems with random faults.
 
 That each rule makes terms simpler is checked as it's read, and that powers stay below 2^63 is
-checked on every rewrite.
+checked on every rewrite. So is that the term and the rule have the same number of symbols.
 
 A formula of a million terms takes about 20 seconds and 400 MB. Every worker is simulated at every
 tick, so a huge ring with a very long delay, or with nearly every packet lost, takes many minutes.
