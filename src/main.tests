@@ -91,6 +91,16 @@ test "a token that's stuck at its sender isn't said to be on its way" with scena
   })
 }
 
+// Worker 0 replaces the token in the very tick that it's back. In the first run it has never sent
+// the token, and in the second it has missed every copy that came home.
+test "a token that worker 0's outage held up isn't said to be on its way" with scenarios {
+  options = each("--down 0 0 100", "--down 0 5 100")
+  with_tool(() => {
+    expect run_command(options, input: constant).stdout.lines()[0].cut(';').0
+      == "Round 1, ticks 0-100: timed out: the token was waiting for worker 0, which was down"
+  })
+}
+
 // Worker 1 goes down with one copy of the token, while the other is still on the wire.
 test "a token that outlives a crash isn't said to be lost" with scenarios {
   options = "--workers 2 --delay 100 --duplicates 100 --down 1 30 31 --timeout 40 --seed 15"
