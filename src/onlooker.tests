@@ -15,6 +15,7 @@ type Onlooker {
   visits: Map<(Int, Int), Visit>,  // by worker and round, where round 0 is the start
   laps: List<Lap> = [Lap { since: 0, from: 0 }],
   dropped_by: Int? = none,  // who went down with the current token, if nobody has had it since
+  place_in_outage: Text? = none,  // where that token is, as long as worker 0 is down
 }
 
 // Runs to the end, and returns a line for each round.
@@ -59,10 +60,12 @@ fn Onlooker.watch_tick(edit self, edit run: Simulation) {
     if not @doubts(round).is_empty() { @start_lap(tick) }
   } else if is_overdue and not @is_down(0, tick) and holder(run, round) != 0 {
     @laps[round - 1].until = tick
-    @laps[round - 1].place_at_timeout = @place(run, round, tick)
+    @laps[round - 1].place_at_timeout = @place_in_outage else @place(run, round, tick)
     @patience *= 2
     @start_lap(tick)
   }
+
+  @place_in_outage = if @is_down(0, tick) { @place(run, round, tick) } else { none }
 }
 
 fn Onlooker.start_lap(edit self, tick: Int) {
@@ -104,8 +107,9 @@ fn Onlooker.place(self, run: Simulation, round: Int, tick: Int) -> Text {
   } else if resender is some(worker) and @is_down(worker, tick) and not is_on_wire {
     "was waiting for worker {worker}, which was down"
   } else {
-    // Only worker 0 gives up on a token, as it replaces it.
-    expect is_on_wire or resender is not none or left == @conditions.workers
+    // Only worker 0 gives up on a token, as it replaces it, and it must have had time to send it.
+    is_given_up = left == @conditions.workers and not @is_down(0, tick - 1)
+    expect is_on_wire or resender is not none or is_given_up
     "was on its way to worker {next}"
   }
 }

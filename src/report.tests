@@ -56,7 +56,8 @@ test "the onlooker's runs meet every kind of round" {
     "were woken since round",
     "was held by",
     "was lost when",
-    "was waiting for",
+    "was waiting for worker 0",
+    "was waiting for worker 1",
     "was on its way",
     "came back",
     "looking conclusive",
