@@ -30,9 +30,10 @@
 - Packets that reach a worker while it's down are counted as lost. If worker 0 is down, no token is
   replaced until it's back.
 - Worker 0 doesn't replace a token that it's holding while it finishes its own work.
-- A round that timed out is explained by where its token was at that tick. It's "lost" only if no
-  copy is left that could go on. It's "waiting for" a worker that's down if that's its next stop, or
-  else if that worker has to resend it and no copy is on the wire.
+- A round that timed out is explained by where its token was at that tick, or at the tick before if
+  worker 0 was down until then. It's "lost" only if no copy is left that could go on. It's "waiting
+  for" a worker that's down if that's its next stop, or else if that worker has to send it and no
+  copy is on the wire.
 - A replaced token is reported as having come back only if it gets home before a newer one overtakes
   it. It can't announce, but later rounds may look back to it.
 - Terms are printed from the hardest to the simplest, and those whose coefficient is 0 are left out.

@@ -67,6 +67,9 @@ pub fn Simulation.run(edit self, max_ticks: Int? = none) {
 // In one tick, each worker that's up takes in what has arrived, rewrites one term, and sends all
 // that's due.
 pub fn Simulation.tick(edit self) {
+  require @cluster.leader().announcement is none
+
+  place_in_outage = @find_token_if_leader_returns()
   for worker in @conditions.outages
       .filter(outage => outage.from == @now)
       .map(outage => outage.worker) {
@@ -75,25 +78,25 @@ pub fn Simulation.tick(edit self) {
 
   @deliver_arrivals()
   for worker in 0..@conditions.workers {
-    if @is_down(worker) { continue }
+    if @is_down(worker, @now) { continue }
     _ = @cluster.act(worker, :work, @now)
     _ = @cluster.act(worker, :pass_token, @now)
   }
 
-  if not @is_down(0) { @check_timeout() }
+  if not @is_down(0, @now) { @check_timeout(place_in_outage) }
 
   // A receipt that isn't lost is back by then, so nothing is resent without cause.
   resend_at = @now + 2 * Int(@conditions.max_delay)
   for worker in 0..@conditions.workers {
-    if @is_down(worker) { continue }
+    if @is_down(worker, @now) { continue }
     while @cluster.act(worker, :transmit(resend_at), @now) is some(id) { @carry(id) }
   }
 
   @now += 1
 }
 
-fn Simulation.is_down(self, worker: Size) -> Bool {
-  @conditions.outages.any(outage => outage.worker == worker and outage.from <= @now < outage.until)
+fn Simulation.is_down(self, worker: Size, tick: Int) -> Bool {
+  @conditions.outages.any(outage => outage.worker == worker and outage.from <= tick < outage.until)
 }
 
 fn Simulation.crash(edit self, worker: Size) {
@@ -128,7 +131,7 @@ fn Simulation.schedule(edit self, id: PacketId) {
 fn Simulation.deliver_arrivals(edit self) {
   while @arrivals.peek() is some(next) and next.0 <= @now {
     (_, id) = @arrivals.pop((a, b) => a < b) else panic("it has a first item")
-    if @is_down(@cluster.wire[id].to) { @lose(id) } else { @deliver(id) }
+    if @is_down(@cluster.wire[id].to, @now) { @lose(id) } else { @deliver(id) }
   }
 }
 
@@ -142,15 +145,24 @@ fn Simulation.deliver(edit self, id: PacketId) {
   }
 }
 
-fn Simulation.check_timeout(edit self) {
+fn Simulation.check_timeout(edit self, place_in_outage: Whereabouts?) {
   round = @cluster.leader().round()
   _ = @cluster.act(0, :check_timeout, @now)
-  if @cluster.leader().round() != round { @overdue[round] = @find_token(round) }
+  if @cluster.leader().round() != round {
+    @overdue[round] = place_in_outage else @find_token(round, @now)
+  }
 }
 
-fn Simulation.find_token(self, round: Size) -> Whereabouts {
+// Worker 0 can replace a token only once it's back, so its outage is always over by the timeout.
+// To explain that timeout, look at where the token was left by the outage's last tick.
+fn Simulation.find_token_if_leader_returns(self) -> Whereabouts? {
+  if @is_down(0, @now) or not @is_down(0, @now - 1) { return none }
+  @find_token(@cluster.leader().round(), @now - 1)
+}
+
+fn Simulation.find_token(self, round: Size, tick: Int) -> Whereabouts {
   next_stop = @cluster.workers.find_last_where(member => member.station.last_round < round)
-    else panic("a round that timed out hasn't passed the leader")
+    else panic("the round hasn't passed the leader")
   if @cluster.workers[next_stop].station.held?.round == round { return :held_by(next_stop) }
 
   // A token outlives its holder's crash if there's another copy on the wire, or one to be resent.
@@ -162,9 +174,9 @@ fn Simulation.find_token(self, round: Size) -> Whereabouts {
 
   if @lost_tokens.get(round) == next_stop and not is_resent and not is_on_wire {
     :lost_by(next_stop)
-  } else if @is_down(next_stop) {
+  } else if @is_down(next_stop, tick) {
     :waiting_for(next_stop)
-  } else if @is_down(last_stop) and not is_on_wire {
+  } else if @is_down(last_stop, tick) and not is_on_wire {
     :waiting_for(last_stop)
   } else {
     :on_its_way_to(next_stop)
