@@ -1,6 +1,7 @@
 import random
 import ./model
 import ./onlooker
+import ./rewriting
 import ./simulation { Conditions, Outage }
 
 // Timeouts are short and outages come early, so that they often catch a token.
@@ -63,4 +64,15 @@ test "the onlooker's runs meet every kind of round" {
     "looking conclusive",
   ]
   expect kinds.filter(kind => lines.count(line => line.contains(kind)) < 100) == []
+}
+
+// Each hop takes one tick, so round 1 is replaced at tick 9 and gets home at tick 10. Round 2 gets
+// home at tick 19. Worker 0 is busy until before that, or until after it.
+test "a replaced token's return is dated by its arrival, even if worker 0 is busy" {
+  powers = List.filled_by(1000, power => power).filter(power => rewriting.owner([power], 10) == 0)
+  formula = powers.first_items(each(15, 30)).map(power => "a^{power}").join(" + ")
+  given = problem.parse("symbols a\nformula {formula}")
+  var run = Simulation(given, Conditions { workers: 10, timeout: 9 })
+  run.run()
+  expect describe(run, given.symbols).lines()[0].contains("; it came back at tick 10 ")
 }
