@@ -4,7 +4,7 @@
 import ./simulation { Conditions, Simulation }
 
 // A worker's counts as a round passed it. Nothing changes them in the rest of that tick.
-data Visit { tick: Int = 0, sent: Int = 0, received: Int = 0 }
+data Visit { sent: Int = 0, received: Int = 0 }
 
 // `since` is the last round that had come home when this one began.
 data Lap { since: Int, from: Int, until: Int? = none, place_at_timeout: Text? = none }
@@ -16,6 +16,7 @@ type Onlooker {
   laps: List<Lap> = [Lap { since: 0, from: 0 }],
   dropped_by: Int? = none,  // who went down with the current token, if nobody has had it since
   place_in_outage: Text? = none,  // where that token is, as long as worker 0 is down
+  returns: Map<Int, Int> = Map(),  // when each replaced token first got home, by round
 }
 
 // Runs to the end, and returns a line for each round.
@@ -40,16 +41,23 @@ fn Onlooker.watch_tick(edit self, edit run: Simulation) {
   round = @laps.size
   if holder(run, round) is some(worker) and @is_down(worker, tick) { @dropped_by = worker }
 
+  head = run.cluster.workers[0].station
+  homeward = homeward_tokens(run)
   run.tick()
+  if not @is_down(0, tick) {
+    var newest = head.held?.round else head.last_round
+    for (id, arrived) in homeward {
+      if run.cluster.wire.has(id) or arrived <= newest { continue }
+      newest = arrived
+      if arrived < round and not @returns.has(arrived) { @returns[arrived] = tick }
+    }
+  }
+
   for worker, member in run.cluster.workers {
     passed = Int(member.station.last_round)
     if @visits.has((worker, passed)) { continue }
     expect member.is_idle() and not @is_down(worker, tick)
-    @visits[(worker, passed)] = Visit {
-      tick,
-      sent: member.outbox.sent,
-      received: member.inbox.received,
-    }
+    @visits[(worker, passed)] = Visit { sent: member.outbox.sent, received: member.inbox.received }
 
     if passed == round { @dropped_by = none }
   }
@@ -77,6 +85,16 @@ fn Onlooker.start_lap(edit self, tick: Int) {
 
 fn Onlooker.is_down(self, worker: Int, tick: Int) -> Bool {
   @conditions.outages.any(outage => outage.worker == worker and outage.from <= tick < outage.until)
+}
+
+// The id and the round of each token that's on the wire to worker 0. Those that arrive in the same
+// tick do so in this order.
+fn homeward_tokens(run: Simulation) -> List<(Size, Size)> {
+  run.cluster.wire
+    .filter_map((id, packet) => {
+      if packet.to == 0 and packet.body is :token(token) { (id, token.round) } else { none }
+    })
+    .sorted()
 }
 
 fn holder(run: Simulation, round: Int) -> Int? {
@@ -149,9 +167,11 @@ fn Onlooker.line(self, round: Int) -> Text {
 
 fn Onlooker.outcome(self, round: Int) -> Text {
   if @laps[round - 1].place_at_timeout is some(place) {
-    home = @visits.get((0, round)) else return "timed out: the token {place}"
-    looks = if @doubts(round).is_empty() { " looking conclusive," } else { "" }
-    "timed out: the token {place}; it came back at tick {home.tick}{looks} and was ignored"
+    is_stamped = @visits.has((0, round))
+    expect not is_stamped or @returns.has(round)
+    home = @returns.get(round) else return "timed out: the token {place}"
+    looks = if is_stamped and @doubts(round).is_empty() { " looking conclusive," } else { "" }
+    "timed out: the token {place}; it came back at tick {home}{looks} and was ignored"
   } else if @doubts(round).is_empty() {
     "finished: {@sent(round).with_noun("term", "terms")} sent and received, and nobody was woken"
   } else {
