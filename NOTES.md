@@ -34,7 +34,8 @@
   worker 0 was down until then. It's "lost" only if no copy is left that could go on. It's "waiting
   for" a worker that's down if that's its next stop, or else if that worker has to send it and no
   copy is on the wire.
-- A replaced token is reported as having come back only if it gets home before a newer one overtakes
-  it. It can't announce, but later rounds may look back to it.
+- A replaced token is reported as having come back at the tick when it first gets home, unless a
+  newer one has overtaken it by then. It's "looking conclusive" only if worker 0 goes on to add its
+  own counts and finds no doubt. It can't announce, but later rounds may then look back to it.
 - Terms are printed from the hardest to the simplest, and those whose coefficient is 0 are left out.
 - A power of 2^63 or more is bad input if it's written, and ends the run with 1 if rewriting makes it.

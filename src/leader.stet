@@ -8,8 +8,8 @@ pub data Round { number: Size, started_at: Int, ended_at: Int, ending: Ending }
 pub data Homecoming { token: Token, tick: Int }
 
 pub type Leader {
-  pub readonly earlier: List<Round> = [],            // the rounds that settled nothing
-  pub readonly late: Map<Size, Homecoming> = Map(),  // replaced tokens that came back, by round
+  pub readonly earlier: List<Round> = [],       // the rounds that settled nothing
+  pub readonly late: Map<Size, Token> = Map(),  // replaced tokens that it has judged, by round
   pub readonly announcement: Homecoming? = none,
   pub readonly started_at: Int = 0,  // of the current round
   timeout: Int,
@@ -41,7 +41,7 @@ pub fn Leader.judge(edit self, take token: Token, now: Int) -> Bool {
   if @announcement is not none { return false }
   if token.round != @round() {
     round = token.round
-    @late[round] = Homecoming { token, tick: now }
+    @late[round] = token
     return false
   }
 

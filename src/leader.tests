@@ -25,7 +25,7 @@ test "a replaced token can't announce, however clean it is" {
   expect leader.check_timeout(10)
   expect not leader.judge(clean_token(1), 11)
   expect leader.announcement is none
-  expect leader.late.get(1) == Homecoming { token: clean_token(1), tick: 11 }
+  expect leader.late.get(1) == clean_token(1)
 
   expect not leader.judge(clean_token(2), 12)
   expect leader.announcement?.token == clean_token(2)

@@ -1,5 +1,5 @@
 // Words the result of a run.
-import ./leader { Homecoming, Round }
+import ./leader { Round }
 import ./problem
 import ./simulation { Simulation, Whereabouts }
 import ./station { Token }
@@ -34,8 +34,8 @@ fn reason(round: Round, run: Simulation) -> Text {
     :returned(token) => "inconclusive: {doubts(token).join("; ")}"
     :timed_out => {
       replaced = "timed out: the token {whereabouts(run.overdue[round.number])}"
-      late = run.cluster.leader().late.get(round.number) else return replaced
-      "{replaced}; {late_return(late)}"
+      tick = run.came_back.get(round.number) else return replaced
+      "{replaced}; {late_return(tick, run.cluster.leader().late.get(round.number))}"
     }
   }
 }
@@ -66,9 +66,10 @@ fn whereabouts(place: Whereabouts) -> Text {
   }
 }
 
-fn late_return(late: Homecoming) -> Text {
-  looks = if late.token.is_conclusive() { " looking conclusive," } else { "" }
-  "it came back at tick {late.tick}{looks} and was ignored"
+// A token isn't judged if a newer one, or a crash, takes it away while worker 0 is still busy.
+fn late_return(tick: Int, judged: Token?) -> Text {
+  looks = if judged is some(token) and token.is_conclusive() { " looking conclusive," } else { "" }
+  "it came back at tick {tick}{looks} and was ignored"
 }
 
 fn coefficients(answer: [Term], symbols: [Text]) -> Text {

@@ -34,6 +34,7 @@ pub type Simulation {
   pub readonly now: Int = 0,
   pub readonly traffic: Traffic = Traffic {},
   pub readonly overdue: Map<Size, Whereabouts> = Map(),  // by round
+  pub readonly came_back: Map<Size, Int> = Map(),        // when each replaced token first got home
   conditions: Conditions,
   rng: random.Rng,
   arrivals: Heap<(Int, PacketId)> = Heap(),  // by tick
@@ -142,6 +143,10 @@ fn Simulation.deliver(edit self, id: PacketId) {
   if @cluster.deliver(id) is some(receipt) { @carry(receipt) }
   if is_term and @cluster.workers[receiver].inbox.received == received {
     @traffic.repeated_terms += 1
+  }
+
+  if @cluster.workers[0].station.held?.round is some(round) and round < @cluster.leader().round() {
+    _ = @came_back.get_or_insert(round, @now)
   }
 }
 
