@@ -110,6 +110,15 @@ test "a token that outlives a crash isn't said to be lost" with scenarios {
   })
 }
 
+// Each of these runs lasts billions of ticks, and sends only a few packets.
+test "a long wait doesn't hang the command" with scenarios {
+  options = each("--delay 4294967295", "--down 0 0 4294967295")
+  with_tool(() => {
+    result = run_command(options, input: constant)
+    expect result.exit_code == 0 and result.stdout.contains("\nFinal coefficients:\n  7  1\n")
+  })
+}
+
 test "a formula that cancels is 0" with scenarios {
   with_tool(() => {
     result = run_command("", input: "symbols a b\nrule a -> b\nformula a^3 - b^3")
