@@ -40,6 +40,15 @@ fn checked_rounds(seed: u64) -> List<Text> {
   report = describe(run, given.symbols)
   expect report.cut_text("\n\n").0 == seen.join("\n")
   expect not seen.any(line => line.contains("was lost") and line.contains("came back"))
+
+  // The onlooker takes every tick. The command's way of running has to come to the very same, and
+  // stop at just the tick that it's told to.
+  var unwatched = Simulation(given, conditions)
+  pause = rng.below(run.now)
+  unwatched.run(max_ticks: pause)
+  expect unwatched.now == pause
+  unwatched.run()
+  expect describe(unwatched, given.symbols) == report and unwatched.now == run.now
   seen
 }
 

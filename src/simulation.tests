@@ -44,6 +44,28 @@ test "under any faults, a run ends with the model's answer" (
   }
 }
 
+// Outages are measured in delays, since a packet that's resent throughout one is real work.
+test "however long its waits are, a run ends with the model's answer" (
+  seed: u64,
+  workers: FewWorkers,
+  max_delay: Delay,
+  timeout: Delay?,
+  down: [(u8, u8, u8); 2],
+) {
+  var rng = random.new(seed)
+  given = model.random_problem(edit rng)
+  outages = down.map(((worker, start, delays)) => {
+    from = Int(start) * max_delay
+    Outage { worker: worker % workers, from, until: from + Int(delays) * max_delay + 1 }
+  })
+
+  conditions = Conditions { workers, seed, loss: 30, duplicates: 30, max_delay, outages, timeout }
+  var simulation = Simulation(given, conditions)
+  simulation.run()
+  expect simulation.cluster.leader().announcement is not none
+  expect simulation.cluster.settled() == model.answer(given)
+}
+
 data Counts { sent: Int = 0, received: Int = 0 }
 
 // Runs to the end, and returns each worker's counts as each round passed it, by worker and round.
