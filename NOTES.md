@@ -38,4 +38,5 @@
   newer one has overtaken it by then. It's "looking conclusive" only if worker 0 goes on to add its
   own counts and finds no doubt. It can't announce, but later rounds may then look back to it.
 - Terms are printed from the hardest to the simplest, and those whose coefficient is 0 are left out.
+- With no `--max-ticks`, a run is stopped after 2^60 ticks.
 - A power of 2^63 or more is bad input if it's written, and ends the run with 1 if rewriting makes it.

@@ -32,6 +32,9 @@ pub fn Leader.new(timeout: Int) -> Leader { Leader { timeout } }
 
 pub fn Leader.round(self) -> Size { @earlier.size + 1 }
 
+// When the current round's token is overdue.
+pub fn Leader.deadline(self) -> Int { @started_at + @timeout }
+
 // Judges a token that has been all the way around. Returns true if a new round has to start.
 pub fn Leader.judge(edit self, take token: Token, now: Int) -> Bool {
   claim if old @announcement is none {
@@ -61,7 +64,7 @@ pub fn Leader.check_timeout(edit self, now: Int) -> Bool {
     @earlier.size == old @round() and @earlier[@earlier.size - 1].ending is :timed_out
   }
 
-  if @announcement is not none or now - @started_at < @timeout { return false }
+  if @announcement is not none or now < @deadline() { return false }
 
   // The token may only have been slow. With a fixed timeout, every later one could be too.
   @timeout *= 2

@@ -151,6 +151,9 @@ pub fn Outbox.confirm(edit self, to: Size, number: Size) {
   @send(to, next)
 }
 
+// No letter is due before this tick.
+pub fn Outbox.next_try(self) -> Int? { @schedule.peek()?.tick }
+
 // Returns a letter that's due to be sent or resent, and schedules its next try.
 pub fn Outbox.next_letter(edit self, now: Int, resend_at: Int) -> Letter? {
   claim @sent == old @sent and @sent_to == old @sent_to and @unconfirmed == old @unconfirmed

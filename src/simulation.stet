@@ -60,9 +60,33 @@ pub fn Simulation.new(given: Problem, take conditions: Conditions) -> Simulation
   }
 }
 
-// Runs until the leader announces completion, or until `max_ticks` have passed.
+// Every run stops here, so that a deadline, which is at most three times as late, fits in an Int.
+const last_tick = 1 << 60
+
+// Runs until the leader announces completion, or until `max_ticks` have passed. Ticks in which
+// nothing can happen are skipped.
 pub fn Simulation.run(edit self, max_ticks: Int? = none) {
-  while @cluster.leader().announcement is none and @now != max_ticks { @tick() }
+  limit = max_ticks else last_tick
+  while @cluster.leader().announcement is none and @now < limit {
+    @now = @next_event(limit)
+    if @now < limit { @tick() }
+  }
+}
+
+// The first tick from now on in which anything can happen, or else `limit`.
+fn Simulation.next_event(self, limit: Int) -> Int {
+  var next = min(limit, @arrivals.peek()?.0 else limit)
+  for outage in @conditions.outages {
+    if outage.from >= @now { next = min(next, outage.from) }
+    if outage.until >= @now { next = min(next, outage.until) }
+  }
+
+  for member in @cluster.workers {
+    if next <= @now { break }
+    if not @is_down(member.id, @now) { next = member.next_duty(next) }
+  }
+
+  max(next, @now)
 }
 
 // In one tick, each worker that's up takes in what has arrived, rewrites one term, and sends all

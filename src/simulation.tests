@@ -66,6 +66,13 @@ test "however long its waits are, a run ends with the model's answer" (
   expect simulation.cluster.settled() == model.answer(given)
 }
 
+test "a run stops before its clock could overflow" {
+  outages: List<Outage> = [Outage { worker: 0, from: 0, until: Int.max_value() }]
+  var simulation = Simulation(problem.parse(binomial), Conditions { workers: 1, outages })
+  simulation.run()
+  expect simulation.now == last_tick and simulation.cluster.leader().announcement is none
+}
+
 data Counts { sent: Int = 0, received: Int = 0 }
 
 // Runs to the end, and returns each worker's counts as each round passed it, by worker and round.

@@ -71,6 +71,10 @@ pub fn Station.confirm(edit self, round: Size) {
   if @outgoing?.round == round { @outgoing = none }
 }
 
+pub fn Station.next_try(self) -> Int? {
+  if @outgoing is none { none } else { @resend_at }
+}
+
 // Returns the token if it's due to be sent or resent, and schedules its next try. If only timeouts
 // made up for lost packets, a token would almost never get around a large ring.
 pub fn Station.next_token(edit self, now: Int, resend_at: Int) -> Token? {

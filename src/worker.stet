@@ -88,6 +88,20 @@ pub fn Worker.has_announced(self) -> Bool {
   @leader is some(leader) and leader.announcement is not none
 }
 
+// Unless a packet reaches it, it has nothing to do before this tick, which is `limit` at the
+// latest.
+pub fn Worker.next_duty(self, limit: Int) -> Int {
+  if not @pending.is_empty() or (@station.held is not none and @is_idle()) { return 0 }
+  resend = min(@station.next_try() else limit, @outbox.next_try() else limit)
+  timeout = if @is_token_home() { limit } else { @leader?.deadline() else limit }
+  min(limit, min(resend, timeout))
+}
+
+// Whether it's the leader, and the current round's token only waits for its own work.
+fn Worker.is_token_home(self) -> Bool {
+  @leader is some(leader) and @station.held?.round == leader.round()
+}
+
 // Returns the receipt for a term or a token. A repeat gets one too, since the first may be lost.
 pub fn Worker.receive(edit self, take packet: Packet) -> Packet? {
   require packet.from < @ring_size()
@@ -214,8 +228,8 @@ pub fn Worker.check_timeout(edit self, now: Int) {
       and @leader is some(after)
       and after.round() == before.round() + 1)
 
+  if @is_token_home() { return }
   edit leader = @leader else return
-  if @station.held?.round == leader.round() { return }  // It's home, and only waits for our work.
   if leader.check_timeout(now) { start_round(edit @station, leader, @inbox.from.size, now) }
 }
 

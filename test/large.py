@@ -39,5 +39,8 @@ check(40, "--down 1 10 100000")
 check(30, "--delay 1000")
 check(20, "--workers 8 --loss 90")
 
+# Workers hold the token through long waits here, while their links are full.
+check(30, "--delay 4294967295 --timeout 1")
+
 check(20, "--workers 1000 --loss 20 --duplicates 100")
 check(5, "--workers 8 --loss 99")
