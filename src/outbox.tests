@@ -34,6 +34,12 @@ fn full_outbox() -> Outbox {
   outbox
 }
 
+test "a link has room for 64 terms" {
+  var outbox = Outbox(2)
+  for _ in 0..100 { outbox.post(1, term(1, [0])) }
+  expect outbox.sent == 64
+}
+
 test "a backlog combines like terms, and each receipt lets its hardest go" {
   var outbox = full_outbox()
   for waiting in [term(1, [1]), term(2, [2]), term(3, [2])] { outbox.post(1, waiting) }

@@ -83,3 +83,18 @@ test "a busy leader doesn't replace the token in its hand, unless a crash loses 
   worker.check_timeout(500)
   expect worker.leader?.round() == 2
 }
+
+test "a leader that holds its token behind a full link waits only to resend" {
+  parts = List.filled_by(300, power => term(1, [0, Power(power)]))
+  var worker = worker_with(0, 2, [term(1, [1, 0])])
+  while not worker.pending.is_empty() {
+    expect worker.next_duty(5000) == 0
+    worker.work([Rule { pattern: [1, 0], replacement: parts }])
+  }
+
+  while worker.next_packet() is not none {}
+  expect worker.next_duty(5000) == 100  // Its token is overdue then.
+
+  _ = worker.receive(token_packet(Token { round: 1, since: 0, unvisited: 1 }))
+  expect not worker.is_idle() and worker.next_duty(5000) == 1000
+}
