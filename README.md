@@ -44,7 +44,7 @@ Network: 157 packets sent, 8 duplicated, 59 lost; 8 repeated terms ignored
 | `--max-ticks N` | | Stops then, with no coefficients, if completion hasn't been announced |
 
 It exits with 0 once completion is announced, 1 if the run ended without that, 2 for bad input or
-options, and 3 if the output couldn't be written.
+options, 3 if the output couldn't be written, and 141 if its reader went away.
 
 ## Writing a problem
 
@@ -106,8 +106,11 @@ outage. They don't say that a run ends, or that it can't panic or run out of mem
 
 - That completion is announced in the end, that resending happens on time, and that a rewrite fails
   only if a power is too large.
-- What's said of each round, including where a timed-out token was. An onlooker watches over 10,000
-  random runs with every kind of fault, and writes each round's line for itself.
+- That the report says "finished", and the command exits with 0, only after an announcement.
+- What's said of each round, including where a timed-out token was and when it came back. An
+  onlooker watches over 10,000 random runs with every kind of fault, and writes each round's line
+  for itself. The same runs check that skipping the ticks in which nothing happens changes nothing.
+- That a link's limit is 64.
 - That each term goes to the worker that's responsible for it. The answer doesn't depend on that.
 - Reading the problem, printing the report, the order of its terms, and the exit codes. The printed
   coefficients are compared with the multinomial theorem on expansions of up to 23,426 terms.
@@ -118,5 +121,16 @@ plain model's, on random problems with random faults.
 That each rule makes terms simpler is checked as it's read, and that powers stay below 2^63 is
 checked on every rewrite. So is that the term and the rule have the same number of symbols.
 
-A formula of a million terms takes about 20 seconds and 400 MB. Every worker is simulated at every
-tick, so a huge ring with a very long delay, or with nearly every packet lost, takes many minutes.
+## What it costs
+
+- A formula of a million terms that are each rewritten once takes about 3 seconds and 800 MB.
+- Ticks in which nothing happens are skipped, but every worker is simulated in each of the others.
+  With 1,000 workers and `--loss 99`, one round takes about half a minute.
+- Packets for a worker that's down are resent throughout its outage, so `--down 1 0 100000000` takes
+  about a second, and the longest outage about a minute.
+- On a big ring with long delays, like terms seldom meet before they're rewritten. Expanding the
+  20th power of four terms takes 0.1 seconds with `--delay 1000`, but about 12 with 100 workers,
+  and far longer with 1,000.
+- Every term stores a power for every symbol, so a sum of 8,000 different symbols takes 2 GB.
+- Every coefficient is padded to the longest, so one of 20,000 digits among 20,000 terms makes
+  400 MB of output.
