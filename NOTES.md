@@ -11,7 +11,7 @@
 - SPEC.md doesn't say what makes a term simpler. Here the input lists its symbols from the hardest
   to the simplest, and a rule that goes against that order is refused, so rewriting always ends.
 - Should a timeout be explained by where the token lost its time? It's now explained by where the
-  token was at the end. With `--down 2 0 79`, round 1 waits 79 of its 80 ticks for worker 2, and is
+  token was at the end. With `--down 2 0 79`, round 1 waits for worker 2 nearly throughout, and is
   said to be "on its way to worker 2". The alternative is to name the place where it stayed longest.
 - Should powers be of any size, as coefficients are? A term whose rewrite would make a power of 2^63
   can cancel first, or not, depending on the workers and the faults. So one run of a problem can
