@@ -78,6 +78,18 @@ src/worker.stet has the rules that a worker follows, and src/simulation.stet has
 faults. src/safety.stet argues that the announcement is never early. src/answer.stet defines the
 right coefficients, and src/ledger.stet argues that the workers get them.
 
+## Its limits
+
+- A worker that goes down keeps its terms and its counts, and comes back. One that loses them, or
+  never comes back, is out of scope.
+- Each term and each token gets a receipt. That only stops the resending and makes room on the link,
+  and says nothing about the work that a term leads to.
+- Only the order of the symbols defines "simpler". A rule that goes against it is refused, so
+  rewriting always ends.
+- Powers stay below 2^63. A term whose rewrite would reach that may cancel first, depending on the
+  workers and the faults, so one run of a problem can print the answer while another ends with 1.
+- Some runs take a lot of time or memory. "What it costs", below, lists those accepted costs.
+
 ## What's proved
 
 These hold for any number of workers, any order of their steps, and any loss, duplication, delay or
