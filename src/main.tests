@@ -110,6 +110,38 @@ test "a token that outlives a crash isn't said to be lost" with scenarios {
   })
 }
 
+// Checks the whole output for a formula of `a` that no rule rewrites.
+fn expect_output(options: Str, formula: Str, stdout: Str) {
+  with_tool(() => {
+    expect run_command(options, input: "symbols a\nformula {formula}\n") == CommandResult { stdout }
+  })
+}
+
+// Worker 1 goes down with the token at tick 2. If worker 0 is down then too, it misses the receipt,
+// and goes on resending its own copy until the timeout.
+test "a token is lost only if worker 0 isn't still resending it" with scenarios {
+  (outage, place, packets, lost) = each(
+    ("--down 0 2 3", "waiting for worker 1, which was down", 12, 7),
+    ("", "lost when worker 1 went down", 8, 2),
+  )
+
+  expected = """
+    Round 1, ticks 0-10: timed out: the token was {place}
+    Round 2, ticks 10-17: finished: 0 terms sent and received, and nobody was woken
+
+    Final coefficients:
+      1  a^11
+      1  a^7
+      1  a^3
+      1  a
+
+    Network: {packets} packets sent, 0 duplicated, {lost} lost; 0 repeated terms ignored
+
+    """
+  options = "--workers 2 --delay 1 --timeout 10 {outage} --down 1 2 15"
+  expect_output(options, "a + a^3 + a^7 + a^11", expected)
+}
+
 // Each of these runs lasts billions of ticks, and sends only a few packets.
 test "a long wait doesn't hang the command" with scenarios {
   options = each("--delay 4294967295", "--down 0 0 4294967295")
