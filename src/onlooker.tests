@@ -43,6 +43,7 @@ fn Onlooker.watch_tick(edit self, edit run: Simulation) {
 
   head = run.cluster.workers[0].station
   homeward = homeward_tokens(run)
+  receipts = homeward_receipts(run, round)
   run.tick()
   if not @is_down(0, tick) {
     var newest = head.held?.round else head.last_round
@@ -68,7 +69,10 @@ fn Onlooker.watch_tick(edit self, edit run: Simulation) {
     if not @doubts(round).is_empty() { @start_lap(tick) }
   } else if is_overdue and not @is_down(0, tick) and holder(run, round) != 0 {
     @laps[round - 1].until = tick
-    @laps[round - 1].place_at_timeout = @place_in_outage else @place(run, round, tick)
+
+    // The timeout has thrown away worker 0's copy, if no receipt had released it by then.
+    had_copy = head.outgoing?.round == round and receipts.all(id => run.cluster.wire.has(id))
+    @laps[round - 1].place_at_timeout = @place_in_outage else @place(run, round, tick, had_copy)
     @patience *= 2
     @start_lap(tick)
   }
@@ -97,11 +101,19 @@ fn homeward_tokens(run: Simulation) -> List<(Size, Size)> {
     .sorted()
 }
 
+// The ids of the receipts for this round's token that are on the wire to worker 0.
+fn homeward_receipts(run: Simulation, round: Int) -> List<Size> {
+  run.cluster.wire
+    .filter((_, packet) => packet.to == 0 and packet.body == :token_receipt(round))
+    .keys()
+}
+
 fn holder(run: Simulation, round: Int) -> Int? {
   run.cluster.workers.find_where(member => member.station.held?.round == round)
 }
 
-fn Onlooker.place(self, run: Simulation, round: Int, tick: Int) -> Text {
+// `had_copy` is whether worker 0 was still sending the token when it replaced it.
+fn Onlooker.place(self, run: Simulation, round: Int, tick: Int, had_copy: Bool = false) -> Text {
   if holder(run, round) is some(worker) {
     expect not run.cluster.workers[worker].is_idle() and not @is_down(worker, tick)
     return "was held by worker {worker}, which was busy"
@@ -115,7 +127,8 @@ fn Onlooker.place(self, run: Simulation, round: Int, tick: Int) -> Text {
   })
 
   resender = run.cluster.workers.find_where(member => {
-    member.station.outgoing is some(token) and token.round == round and token.unvisited == left
+    (member.station.outgoing is some(token) and token.round == round and token.unvisited == left)
+      or (member.id == 0 and had_copy and left == @conditions.workers)
   })
 
   if @dropped_by is some(worker) and not is_on_wire and resender is none {
@@ -125,9 +138,7 @@ fn Onlooker.place(self, run: Simulation, round: Int, tick: Int) -> Text {
   } else if resender is some(worker) and @is_down(worker, tick) and not is_on_wire {
     "was waiting for worker {worker}, which was down"
   } else {
-    // Only worker 0 gives up on a token, as it replaces it, and it must have had time to send it.
-    is_given_up = left == @conditions.workers and not @is_down(0, tick - 1)
-    expect is_on_wire or resender is not none or is_given_up
+    expect is_on_wire or resender is not none
     "was on its way to worker {next}"
   }
 }
