@@ -175,11 +175,13 @@ fn Simulation.deliver(edit self, id: PacketId) {
 }
 
 fn Simulation.check_timeout(edit self, place_in_outage: Whereabouts?) {
+  if @cluster.leader().announcement is not none or @now < @cluster.leader().deadline() { return }
+
+  // Look first, since replacing a token throws away the copy that worker 0 may be resending.
   round = @cluster.leader().round()
+  place = place_in_outage else @find_token(round, @now)
   _ = @cluster.act(0, :check_timeout, @now)
-  if @cluster.leader().round() != round {
-    @overdue[round] = place_in_outage else @find_token(round, @now)
-  }
+  if @cluster.leader().round() != round { @overdue[round] = place }
 }
 
 // Worker 0 can replace a token only once it's back, so its outage is always over by the timeout.
