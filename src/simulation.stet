@@ -39,6 +39,10 @@ pub type Simulation {
   rng: random.Rng,
   arrivals: Heap<(Int, PacketId)> = Heap(),  // by tick
   lost_tokens: Map<Size, Size> = Map(),      // the last worker to crash with each round's token
+
+  // For each worker, the newest round whose token was put on the wire to it, and when the last of
+  // those copies arrives. The wire holds too many terms to search at every tick.
+  last_copies: List<(Size, Int)>,
 }
   claim every method {
     @cluster.rules == old @cluster.rules and @cluster.formula == old @cluster.formula
@@ -56,6 +60,7 @@ pub fn Simulation.new(given: Problem, take conditions: Conditions) -> Simulation
       if conditions.timeout is some(ticks) { Int(ticks) } else { 4 * slowest_lap },
     ),
     rng: random.new(conditions.seed),
+    last_copies: List.filled(conditions.workers, (Size(0), 0)),
     conditions,
   }
 }
@@ -150,7 +155,13 @@ fn Simulation.lose(edit self, id: PacketId) {
 }
 
 fn Simulation.schedule(edit self, id: PacketId) {
-  @arrivals.push((@now + @rng.between(1, @conditions.max_delay), id), (a, b) => a < b)
+  arrival = @now + @rng.between(1, @conditions.max_delay)
+  @arrivals.push((arrival, id), (a, b) => a < b)
+
+  packet = @cluster.wire[id]
+  if packet.body is :token(token) and (token.round, arrival) > @last_copies[packet.to] {
+    @last_copies[packet.to] = (token.round, arrival)
+  }
 }
 
 fn Simulation.deliver_arrivals(edit self) {
@@ -199,10 +210,8 @@ fn Simulation.find_token(self, round: Size, tick: Int) -> Whereabouts {
   // A token outlives its holder's crash if there's another copy on the wire, or one to be resent.
   last_stop = (next_stop + 1) % @cluster.workers.size
   is_resent = @cluster.workers[last_stop].station.outgoing?.round == round
-  is_on_wire = @cluster.wire.any((_, packet) => {
-    packet.to == next_stop and packet.body is :token(token) and token.round == round
-  })
-
+  (newest_round, arrival) = @last_copies[next_stop]
+  is_on_wire = newest_round == round and arrival > tick
   if @lost_tokens.get(round) == next_stop and not is_resent and not is_on_wire {
     :lost_by(next_stop)
   } else if @is_down(next_stop, tick) {
