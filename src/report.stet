@@ -1,7 +1,8 @@
 // Words the result of a run.
+import ./journey { Whereabouts }
 import ./leader { Round }
 import ./problem
-import ./simulation { Simulation, Whereabouts }
+import ./simulation { Simulation }
 import ./station { Token }
 import ./terms { Term }
 

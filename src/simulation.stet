@@ -1,6 +1,7 @@
 // Drives a cluster one tick at a time over an unreliable network. A seed repeats its run exactly.
 import random
 import ./cluster { Cluster, PacketId }
+import ./journey { Whereabouts }
 import ./problem { Problem }
 
 // Every pair of workers has its own counts, so memory grows with the square of this.
@@ -23,9 +24,6 @@ pub data Conditions {
   outages: List<Outage> = [],
   timeout: Delay? = none,  // for the first token
 }
-
-// Where a token was when it was replaced. The leader can't know this, but the simulation can.
-pub type Whereabouts = held_by(Size) | lost_by(Size) | waiting_for(Size) | on_its_way_to(Size)
 
 pub data Traffic { packets: Int = 0, lost: Int = 0, duplicated: Int = 0, repeated_terms: Int = 0 }
 
