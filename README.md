@@ -13,8 +13,8 @@ nothing, and then the final coefficients.
 
 ```text
 Round 1, ticks 0-15: inconclusive: counted 16 terms sent but 10 received; workers 0, 1 were woken since the start
-Round 2, ticks 15-35: timed out: the token was waiting for worker 2, which was down
-Round 3, ticks 35-75: timed out: the token was on its way to worker 0; it came back at tick 76 and was ignored
+Round 2, ticks 15-35: timed out: the token was waiting for worker 2, which was down, after 11 ticks on its way to worker 3
+Round 3, ticks 35-75: timed out: the token was on its way to worker 0, after 23 ticks waiting for worker 2, which was down; it came back at tick 76 and was ignored
 Round 4, ticks 75-106: inconclusive: workers 0, 1, 2, 3 were woken since round 1
 Round 5, ticks 106-125: finished: 27 terms sent and received, and nobody was woken
 

@@ -28,8 +28,8 @@ fn refusal(message: Str) -> CommandResult {
 test "a run with faults explains each round, and then prints the coefficients" with scenarios {
   expected = """
     Round 1, ticks 0-15: inconclusive: counted 16 terms sent but 10 received; workers 0, 1 were woken since the start
-    Round 2, ticks 15-35: timed out: the token was waiting for worker 2, which was down
-    Round 3, ticks 35-75: timed out: the token was on its way to worker 0; it came back at tick 76 and was ignored
+    Round 2, ticks 15-35: timed out: the token was waiting for worker 2, which was down, after 11 ticks on its way to worker 3
+    Round 3, ticks 35-75: timed out: the token was on its way to worker 0, after 23 ticks waiting for worker 2, which was down; it came back at tick 76 and was ignored
     Round 4, ticks 75-106: inconclusive: workers 0, 1, 2, 3 were woken since round 1
     Round 5, ticks 106-125: finished: 27 terms sent and received, and nobody was woken
 
@@ -140,6 +140,113 @@ test "a token is lost only if worker 0 isn't still resending it" with scenarios 
     """
   options = "--workers 2 --delay 1 --timeout 10 {outage} --down 1 2 15"
   expect_output(options, "a + a^3 + a^7 + a^11", expected)
+}
+
+test "a timeout says where the token stayed longest" with scenarios {
+  expected = """
+    Round 1, ticks 0-80: timed out: the token was on its way to worker 2, after 76 ticks waiting for worker 2, which was down
+    Round 2, ticks 80-91: finished: 0 terms sent and received, and nobody was woken
+
+    Final coefficients:
+      7  1
+
+    Network: 20 packets sent, 0 duplicated, 8 lost; 0 repeated terms ignored
+
+    """
+  expect_output("--down 2 0 79", "7", expected)
+}
+
+test "a count of ticks has commas, and comes before the token's return" with scenarios {
+  expected = """
+    Round 1, ticks 0-1201: timed out: the token was on its way to worker 0, after 1,199 ticks waiting for worker 2, which was down; it came back at tick 1202 looking conclusive, and was ignored
+    Round 2, ticks 1201-1205: finished: 0 terms sent and received, and nobody was woken
+
+    Final coefficients:
+      7  1
+
+    Network: 615 packets sent, 0 duplicated, 599 lost; 0 repeated terms ignored
+
+    """
+  expect_output("--delay 1 --timeout 1201 --down 2 0 1200", "7", expected)
+}
+
+// The token waits 10 ticks for worker 3, and then 10 for worker 2.
+test "of places that tie, the one that the token reached first is given" with scenarios {
+  expected = """
+    Round 1, ticks 0-23: timed out: the token was on its way to worker 0, after 10 ticks waiting for worker 3, which was down; it came back at tick 24 looking conclusive, and was ignored
+    Round 2, ticks 23-27: finished: 0 terms sent and received, and nobody was woken
+
+    Final coefficients:
+      7  1
+
+    Network: 26 packets sent, 0 duplicated, 10 lost; 0 repeated terms ignored
+
+    """
+  expect_output("--delay 1 --timeout 23 --down 3 0 10 --down 2 12 22", "7", expected)
+}
+
+// The token waits 10 ticks for worker 3, and its wait for worker 2 reaches 10 at the timeout.
+test "a place that only ties with the last isn't given" with scenarios {
+  expected = """
+    Round 1, ticks 0-21: timed out: the token was waiting for worker 2, which was down
+    Round 2, ticks 21-43: finished: 0 terms sent and received, and nobody was woken
+
+    Final coefficients:
+      7  1
+
+    Network: 30 packets sent, 0 duplicated, 20 lost; 0 repeated terms ignored
+
+    """
+  expect_output("--delay 1 --timeout 21 --down 3 0 10 --down 2 12 40", "7", expected)
+}
+
+// The token waits 9 ticks for worker 3, and then 5 and 7 for worker 2.
+test "separate stays in one place are added together" with scenarios {
+  expected = """
+    Round 1, ticks 0-25: timed out: the token was on its way to worker 0, after 12 ticks waiting for worker 2, which was down; it came back at tick 26 looking conclusive, and was ignored
+    Round 2, ticks 25-29: finished: 0 terms sent and received, and nobody was woken
+
+    Final coefficients:
+      7  1
+
+    Network: 27 packets sent, 0 duplicated, 11 lost; 0 repeated terms ignored
+
+    """
+  expect_output("--delay 1 --timeout 25 --down 3 0 9 --down 2 10 15 --down 2 16 23", "7", expected)
+}
+
+test "a token that was lost says where it had stayed" with scenarios {
+  expected = """
+    Round 1, ticks 0-10: timed out: the token was lost when worker 1 went down, after 6 ticks held by worker 1, which was busy
+    Round 2, ticks 10-12: finished: 0 terms sent and received, and nobody was woken
+
+    Final coefficients:
+      1  a^16
+      1  a^15
+      1  a^13
+      1  a^12
+      1  a^11
+      1  a^7
+      1  a^3
+      1  a
+
+    Network: 6 packets sent, 0 duplicated, 0 lost; 0 repeated terms ignored
+
+    """
+  expect_output(
+    "--workers 2 --delay 1 --timeout 10 --down 1 7 9",
+    "a + a^3 + a^7 + a^11 + a^12 + a^13 + a^15 + a^16",
+    expected,
+  )
+}
+
+// Nearly all of these ticks are skipped. The outage's last is the one that the line describes.
+test "ticks that are skipped are counted, up to worker 0's return" with scenarios {
+  options = "--delay 1 --down 0 0 4294967295 --down 3 1000000000 4294967294"
+  with_tool(() => {
+    expect run_command(options, input: constant).stdout.lines()[0]
+      == "Round 1, ticks 0-4294967295: timed out: the token was waiting for worker 0, which was down, after 3,294,967,294 ticks waiting for worker 3, which was down"
+  })
 }
 
 // Each of these runs lasts billions of ticks, and sends only a few packets.

@@ -7,7 +7,13 @@ import ./simulation { Conditions, Simulation }
 data Visit { sent: Int = 0, received: Int = 0 }
 
 // `since` is the last round that had come home when this one began.
-data Lap { since: Int, from: Int, until: Int? = none, place_at_timeout: Text? = none }
+data Lap {
+  since: Int,
+  from: Int,
+  until: Int? = none,
+  is_timed_out: Bool = false,
+  places: List<Text> = [],  // where its token was at each tick, up to the one that's described
+}
 
 type Onlooker {
   conditions: Conditions,
@@ -15,7 +21,6 @@ type Onlooker {
   visits: Map<(Int, Int), Visit>,  // by worker and round, where round 0 is the start
   laps: List<Lap> = [Lap { since: 0, from: 0 }],
   dropped_by: Int? = none,  // who went down with the current token, if nobody has had it since
-  place_in_outage: Text? = none,  // where that token is, as long as worker 0 is down
   returns: Map<Int, Int> = Map(),  // when each replaced token first got home, by round
 }
 
@@ -66,18 +71,25 @@ fn Onlooker.watch_tick(edit self, edit run: Simulation) {
   is_overdue = tick >= @laps[round - 1].from + @patience
   if @visits.has((0, round)) {
     @laps[round - 1].until = tick
-    if not @doubts(round).is_empty() { @start_lap(tick) }
+    if @doubts(round).is_empty() { return }
+    @start_lap(tick)
   } else if is_overdue and not @is_down(0, tick) and holder(run, round) != 0 {
     @laps[round - 1].until = tick
+    @laps[round - 1].is_timed_out = true
 
     // The timeout has thrown away worker 0's copy, if no receipt had released it by then.
     had_copy = head.outgoing?.round == round and receipts.all(id => run.cluster.wire.has(id))
-    @laps[round - 1].place_at_timeout = @place_in_outage else @place(run, round, tick, had_copy)
+    if not @is_down(0, tick - 1) {
+      place = @place(run, round, tick, had_copy)
+      @laps[round - 1].places.push(place)
+    }
+
     @patience *= 2
     @start_lap(tick)
   }
 
-  @place_in_outage = if @is_down(0, tick) { @place(run, round, tick) } else { none }
+  place = @place(run, @laps.size, tick)
+  @laps[@laps.size - 1].places.push(place)
 }
 
 fn Onlooker.start_lap(edit self, tick: Int) {
@@ -116,7 +128,7 @@ fn holder(run: Simulation, round: Int) -> Int? {
 fn Onlooker.place(self, run: Simulation, round: Int, tick: Int, had_copy: Bool = false) -> Text {
   if holder(run, round) is some(worker) {
     expect not run.cluster.workers[worker].is_idle() and not @is_down(worker, tick)
-    return "was held by worker {worker}, which was busy"
+    return "held by worker {worker}, which was busy"
   }
 
   // A copy that's meant for a worker that has already passed the token on is of no use.
@@ -132,14 +144,14 @@ fn Onlooker.place(self, run: Simulation, round: Int, tick: Int, had_copy: Bool =
   })
 
   if @dropped_by is some(worker) and not is_on_wire and resender is none {
-    "was lost when worker {worker} went down"
+    "lost when worker {worker} went down"
   } else if @is_down(next, tick) {
-    "was waiting for worker {next}, which was down"
+    "waiting for worker {next}, which was down"
   } else if resender is some(worker) and @is_down(worker, tick) and not is_on_wire {
-    "was waiting for worker {worker}, which was down"
+    "waiting for worker {worker}, which was down"
   } else {
     expect is_on_wire or resender is not none
-    "was on its way to worker {next}"
+    "on its way to worker {next}"
   }
 }
 
@@ -176,8 +188,23 @@ fn Onlooker.line(self, round: Int) -> Text {
   "Round {round}, ticks {lap.from}-{until}: {@outcome(round)}"
 }
 
+// Where the token ended, and where it spent the most ticks if that's more.
+fn story(places: [Text]) -> Text {
+  var ticks = Map<Text, Int>()
+  for place in places { ticks.increment(place) }
+
+  end = places[places.size - 1]
+  most = ticks.values().max() else panic("a round has a first tick")
+  if ticks[end] == most { return "was {end}" }
+
+  longest = places.first_where(place => ticks[place] == most) else panic("some place has the most")
+  expect not longest.starts_with("lost")  // A token that goes on was never lost.
+  "was {end}, after {most.with_commas()} ticks {longest}"
+}
+
 fn Onlooker.outcome(self, round: Int) -> Text {
-  if @laps[round - 1].place_at_timeout is some(place) {
+  if @laps[round - 1].is_timed_out {
+    place = story(@laps[round - 1].places)
     is_stamped = @visits.has((0, round))
     expect not is_stamped or @returns.has(round)
     home = @returns.get(round) else return "timed out: the token {place}"

@@ -1,5 +1,5 @@
 // Words the result of a run.
-import ./journey { Whereabouts }
+import ./journey { Summary, Whereabouts }
 import ./leader { Round }
 import ./problem
 import ./simulation { Simulation }
@@ -34,7 +34,7 @@ fn reason(round: Round, run: Simulation) -> Text {
   match round.ending {
     :returned(token) => "inconclusive: {doubts(token).join("; ")}"
     :timed_out => {
-      replaced = "timed out: the token {whereabouts(run.overdue[round.number])}"
+      replaced = "timed out: {delay(run.overdue[round.number])}"
       tick = run.came_back.get(round.number) else return replaced
       "{replaced}; {late_return(tick, run.cluster.leader().late.get(round.number))}"
     }
@@ -58,12 +58,18 @@ fn doubts(token: Token) -> List<Text> {
   found
 }
 
+fn delay(summary: Summary) -> Text {
+  end = "the token was {whereabouts(summary.end)}"
+  stay = summary.longest else return end
+  "{end}, after {stay.ticks.with_noun("tick", "ticks")} {whereabouts(stay.place)}"
+}
+
 fn whereabouts(place: Whereabouts) -> Text {
   match place {
-    :held_by(worker) => "was held by worker {worker}, which was busy"
-    :lost_by(worker) => "was lost when worker {worker} went down"
-    :waiting_for(worker) => "was waiting for worker {worker}, which was down"
-    :on_its_way_to(worker) => "was on its way to worker {worker}"
+    :held_by(worker) => "held by worker {worker}, which was busy"
+    :lost_by(worker) => "lost when worker {worker} went down"
+    :waiting_for(worker) => "waiting for worker {worker}, which was down"
+    :on_its_way_to(worker) => "on its way to worker {worker}"
   }
 }
 

@@ -69,6 +69,10 @@ test "the onlooker's runs meet every kind of round" {
     "was waiting for worker 0",
     "was waiting for worker 1",
     "was on its way",
+    "ticks held by",
+    "ticks waiting for",
+    "ticks on its way",
+    "went down, after",
     "came back",
     "looking conclusive",
   ]

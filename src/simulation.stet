@@ -1,7 +1,7 @@
 // Drives a cluster one tick at a time over an unreliable network. A seed repeats its run exactly.
 import random
 import ./cluster { Cluster, PacketId }
-import ./journey { Whereabouts }
+import ./journey { Journey, Summary, Whereabouts }
 import ./problem { Problem }
 
 // Every pair of workers has its own counts, so memory grows with the square of this.
@@ -31,10 +31,11 @@ pub type Simulation {
   pub readonly cluster: Cluster,
   pub readonly now: Int = 0,
   pub readonly traffic: Traffic = Traffic {},
-  pub readonly overdue: Map<Size, Whereabouts> = Map(),  // by round
-  pub readonly came_back: Map<Size, Int> = Map(),        // when each replaced token first got home
+  pub readonly overdue: Map<Size, Summary> = Map(),  // by round
+  pub readonly came_back: Map<Size, Int> = Map(),    // when each replaced token first got home
   conditions: Conditions,
   rng: random.Rng,
+  journey: Journey,                          // of the current round's token
   arrivals: Heap<(Int, PacketId)> = Heap(),  // by tick
   lost_tokens: Map<Size, Size> = Map(),      // the last worker to crash with each round's token
 
@@ -58,6 +59,7 @@ pub fn Simulation.new(given: Problem, take conditions: Conditions) -> Simulation
       if conditions.timeout is some(ticks) { Int(ticks) } else { 4 * slowest_lap },
     ),
     rng: random.new(conditions.seed),
+    journey: Journey(:on_its_way_to(conditions.workers - 1), 0),
     last_copies: List.filled(conditions.workers, (Size(0), 0)),
     conditions,
   }
@@ -97,7 +99,6 @@ fn Simulation.next_event(self, limit: Int) -> Int {
 pub fn Simulation.tick(edit self) {
   require @cluster.leader().announcement is none
 
-  place_in_outage = @find_token_if_leader_returns()
   for worker in @conditions.outages
       .filter(outage => outage.from == @now)
       .map(outage => outage.worker) {
@@ -111,7 +112,7 @@ pub fn Simulation.tick(edit self) {
     _ = @cluster.act(worker, :pass_token, @now)
   }
 
-  if not @is_down(0, @now) { @check_timeout(place_in_outage) }
+  if not @is_down(0, @now) { @check_timeout() }
 
   // A receipt that isn't lost is back by then, so nothing is resent without cause.
   resend_at = @now + 2 * Int(@conditions.max_delay)
@@ -120,6 +121,7 @@ pub fn Simulation.tick(edit self) {
     while @cluster.act(worker, :transmit(resend_at), @now) is some(id) { @carry(id) }
   }
 
+  if @cluster.leader().announcement is none { @follow_token() }
   @now += 1
 }
 
@@ -183,24 +185,39 @@ fn Simulation.deliver(edit self, id: PacketId) {
   }
 }
 
-fn Simulation.check_timeout(edit self, place_in_outage: Whereabouts?) {
+fn Simulation.check_timeout(edit self) {
   if @cluster.leader().announcement is not none or @now < @cluster.leader().deadline() { return }
 
   // Look first, since replacing a token throws away the copy that worker 0 may be resending.
   round = @cluster.leader().round()
-  place = place_in_outage else @find_token(round, @now)
+  place = @find_token()
   _ = @cluster.act(0, :check_timeout, @now)
-  if @cluster.leader().round() != round { @overdue[round] = place }
+  if @cluster.leader().round() == round { return }
+
+  // Worker 0 can replace a token only once it's back, so its outage is always over by the timeout.
+  // To explain that timeout, stop where the token was left by the outage's last tick.
+  if @is_down(0, @now - 1) {
+    @overdue[round] = @journey.summary(@now - 1)
+  } else {
+    @journey.note(place, @now)
+    @overdue[round] = @journey.summary(@now)
+  }
 }
 
-// Worker 0 can replace a token only once it's back, so its outage is always over by the timeout.
-// To explain that timeout, look at where the token was left by the outage's last tick.
-fn Simulation.find_token_if_leader_returns(self) -> Whereabouts? {
-  if @is_down(0, @now) or not @is_down(0, @now - 1) { return none }
-  @find_token(@cluster.leader().round(), @now - 1)
+// Notes where the token is at the end of a tick. It stays there through the ticks that are skipped,
+// since no packet arrives in those, and no outage begins or ends.
+fn Simulation.follow_token(edit self) {
+  place = @find_token()
+  if @cluster.leader().started_at == @now {
+    @journey = Journey(place, @now)
+  } else {
+    @journey.note(place, @now)
+  }
 }
 
-fn Simulation.find_token(self, round: Size, tick: Int) -> Whereabouts {
+// Where the current round's token is, once this tick's packets have arrived.
+fn Simulation.find_token(self) -> Whereabouts {
+  round = @cluster.leader().round()
   next_stop = @cluster.workers.find_last_where(member => member.station.last_round < round)
     else panic("the round hasn't passed the leader")
   if @cluster.workers[next_stop].station.held?.round == round { return :held_by(next_stop) }
@@ -209,12 +226,12 @@ fn Simulation.find_token(self, round: Size, tick: Int) -> Whereabouts {
   last_stop = (next_stop + 1) % @cluster.workers.size
   is_resent = @cluster.workers[last_stop].station.outgoing?.round == round
   (newest_round, arrival) = @last_copies[next_stop]
-  is_on_wire = newest_round == round and arrival > tick
+  is_on_wire = newest_round == round and arrival > @now
   if @lost_tokens.get(round) == next_stop and not is_resent and not is_on_wire {
     :lost_by(next_stop)
-  } else if @is_down(next_stop, tick) {
+  } else if @is_down(next_stop, @now) {
     :waiting_for(next_stop)
-  } else if @is_down(last_stop, tick) and not is_on_wire {
+  } else if @is_down(last_stop, @now) and not is_on_wire {
     :waiting_for(last_stop)
   } else {
     :on_its_way_to(next_stop)

@@ -143,7 +143,7 @@ fn busy_terms() -> Text {
 }
 
 fn first_token_at_timeout(take outages: List<Outage>, timeout: Delay) -> Whereabouts? {
-  run_to_end(busy_worker_1, Conditions { workers: 2, outages, timeout }).overdue.get(1)
+  run_to_end(busy_worker_1, Conditions { workers: 2, outages, timeout }).overdue.get(1)?.end
 }
 
 test "a replaced token's whereabouts are recorded" {
