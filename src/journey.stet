@@ -18,9 +18,19 @@ pub type Journey {
   diary: ProofOnly<List<Whereabouts>> = proof_only([]),
 }
   claim every place: Whereabouts { (@earlier.get(place) else 0) == ticks_in(@diary, place) }
+  claim every place: Whereabouts { @earlier.has(place) == @diary.has(place) }
+  claim every j in 0..@earlier.size {
+    every i in 0..j {
+      first_tick(@diary, @earlier.key_at(i)) < first_tick(@diary, @earlier.key_at(j))
+    }
+  }
 
 spec fn ticks_in(places: [Whereabouts], place: Whereabouts) -> Int {
   places.count(other => other == place)
+}
+
+spec fn first_tick(places: [Whereabouts], place: Whereabouts) -> Int {
+  places.find(place) else places.size
 }
 
 // Where the token is at the end of each tick up to `tick`, if it doesn't move again.
@@ -71,6 +81,14 @@ pub fn Journey.summary(self, tick: Int) -> Summary {
     ticks_in(places, place) <= ticks_in(places, result.longest?.place else result.end)
   }
 
+  // Of places that tie, it's the one that was reached first.
+  claim if result.longest is some(stay) {
+    every place: Whereabouts {
+      ticks_in(places, place) < stay.ticks
+        or first_tick(places, stay.place) <= first_tick(places, place)
+    }
+  }
+
   prove every place: Whereabouts {
     place == @place or ticks_in(places, place) == (@earlier.get(place) else 0)
   }
@@ -81,6 +99,13 @@ pub fn Journey.summary(self, tick: Int) -> Summary {
     invariant most == ticks_in(places, longest?.place else @place)
     invariant most >= ticks_in(places, @place)
     invariant every other, count in @earlier { _rest.has(other) or count <= most }
+    invariant if longest is some(stay) {
+      @earlier.has(stay.place) and not _rest.has(stay.place) and every other, count in @earlier {
+        _rest.has(other)
+          or count < most
+          or first_tick(@diary, stay.place) <= first_tick(@diary, other)
+      }
+    }
 
     if ticks > most {
       most = ticks
