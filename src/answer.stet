@@ -113,6 +113,8 @@ proof fn rewriting_simplifies(rules: [Rule], rule: Rule, part: Term, powers: [In
   claim hardness(replaced(powers, rule.pattern, part.monomial), rules) < hardness(powers, rules)
 
   after = replaced(powers, rule.pattern, part.monomial)
+
+  // Some symbol is the first whose power drops, and whichever it is, the term gets simpler.
   prove any drop in 0..powers.size { drops_first_at(part.monomial, rule.pattern, drop) }
   prove every drop in 0..powers.size {
     if drops_first_at(part.monomial, rule.pattern, drop) {
