@@ -43,6 +43,9 @@ Network: 157 packets sent, 8 duplicated, 59 lost; 8 repeated terms ignored
 | `--seed N` | 1 | The same seed gives the same run |
 | `--max-ticks N` | | Stops then, with no coefficients, if completion hasn't been announced |
 
+A round that timed out says where its token was just before it was replaced. If the token spent more
+of that round's ticks in another place, the line adds the place with the most, and how many.
+
 It exits with 0 once completion is announced, 1 if the run ended without that, 2 for bad input or
 options, 3 if the output couldn't be written, and 141 if its reader went away.
 
@@ -76,7 +79,8 @@ It asks who was woken since the last round that came home.
 
 src/worker.stet has the rules that a worker follows, and src/simulation.stet has the network and the
 faults. src/safety.stet argues that the announcement is never early. src/answer.stet defines the
-right coefficients, and src/ledger.stet argues that the workers get them.
+right coefficients, and src/ledger.stet argues that the workers get them. src/journey.stet counts
+where a token spends its ticks.
 
 ## Its limits
 
@@ -113,15 +117,19 @@ outage. They don't say that a run ends, or that it can't panic or run out of mem
 - A term that was sent stays on its sender's schedule for resending until it has arrived. A link
   never has more unconfirmed terms than its limit, and others wait only while it's full.
 - The report has no table of coefficients unless completion was announced.
+- Given where a token was at each tick, its longest stay is picked rightly and counted exactly. One
+  is picked only if some place has more ticks than the place at the end, and then always. A tie goes
+  to the place that was reached first. Finding where the token was is only tested.
 
 ## What's only tested
 
 - That completion is announced in the end, that resending happens on time, and that a rewrite fails
   only if a power is too large.
 - That the report says "finished", and the command exits with 0, only after an announcement.
-- What's said of each round, including where a timed-out token was and when it came back. An
-  onlooker watches over 10,000 random runs with every kind of fault, and writes each round's line
-  for itself. The same runs check that skipping the ticks in which nothing happens changes nothing.
+- What's said of each round, including where a timed-out token was at each tick, which ticks are
+  counted, that it's called lost only if no copy could go on, and when it came back. An onlooker
+  watches over 10,000 random runs with every kind of fault, and writes each round's line for itself.
+  The same runs check that skipping the ticks in which nothing happens changes nothing.
 - That a link's limit is 64.
 - That each term goes to the worker that's responsible for it. The answer doesn't depend on that.
 - Reading the problem, printing the report, the order of its terms, and the exit codes. The printed
