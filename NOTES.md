@@ -9,17 +9,22 @@ None.
 2. A term that's resent or duplicated changes the counts and my coefficients only once.
 3. A token that was replaced after a timeout never announces completion.
 4. The coefficients are exactly those that one patient person would get, whatever the faults and
-   however many workers there are.
+   however many workers there are. With stages, they're those that I'd get by running each stage
+   alone on the answer of the one before.
 5. Once the work is done, I'm told so, as long as some packets get through.
-6. Every round before the last is listed, with the true reason why it settled nothing, and any count
-   of ticks in it is exact.
+6. Every round is listed, with the stage that it finished or the true reason why it settled nothing,
+   and any count of ticks in it is exact.
 7. A token is called lost only if no copy of it is left that could go on.
+8. No worker begins a stage while any worker is still active in the one before, or an unprocessed
+   term of it is in transit.
+9. Nothing left over from an earlier stage, whether a repeated term or a replaced token, changes a
+   later stage's counts or coefficients, or ends it.
 
 ## Other rules
 - At most 64 terms are unconfirmed on one link. Others wait and combine with their like terms, and
   their worker is active until they've been sent.
-- Terms that a worker makes for itself, and its share of the formula, aren't counted as sent or
-  received, and don't mark it as woken.
+- Terms that a worker makes for itself, its share of the formula, and those that it carries into a
+  new stage aren't counted as sent or received, and don't mark it as woken.
 - A packet is resent if its receipt isn't back within twice `--delay`.
 - Packets that reach a worker while it's down are counted as lost. If worker 0 is down, no token is
   replaced until it's back.
@@ -39,3 +44,13 @@ None.
 - Terms are printed from the hardest to the simplest, and those whose coefficient is 0 are left out.
 - With no `--max-ticks`, a run is stopped after 2^60 ticks.
 - A power of 2^63 or more is bad input if it's written, and ends the run with 1 if rewriting makes it.
+- Worker 0 begins the next stage, and sends its first token, in the tick in which it announces that
+  one has finished. It looks at its first term in the tick after.
+- Any other worker begins a stage when a token or a term of that stage first reaches it, and can look
+  at a term in that tick. A receipt doesn't tell it, and nor does a resent term of an earlier stage.
+- A term belongs to the same worker in every stage as in the first, whatever the order of the symbols.
+- A term that's still unconfirmed when its stage ends goes on being resent, and keeps its room on the
+  link, until its receipt comes.
+- The token that ends a stage has overtaken all the earlier ones, so none of them is reported as
+  coming back in a later stage.
+- Stages are numbered like rounds, from 1 and without commas.
