@@ -3,7 +3,7 @@
 import ./answer { Goal }
 import ./leader { Leader }
 import ./ledger
-import ./rewriting { Rule }
+import ./rewriting { Stage }
 import ./safety
 import ./steps
 import ./terms { Monomial, Polynomial, Term, coefficient_in }
@@ -14,23 +14,24 @@ pub type PacketId = Size
 pub type Cluster {
   pub readonly workers: List<Worker>,
   pub readonly wire: Map<PacketId, Packet> = Map(),
-  pub readonly rules: List<Rule>,
+  pub readonly stages: List<Stage>,
   pub readonly formula: ProofOnly<List<Term>>,
   next_id: PacketId = 0,
 }
   claim safety.is_safe(@workers)
+  claim @workers[0].stage < @stages.size
   claim every _, packet in @wire { safety.is_genuine(packet, @workers) }
 
   // No part of the formula is ever lost or doubled.
   claim every goal: Goal {
-    if goal.rules == @rules { ledger.worth(@workers, goal) == goal.total(@formula) }
+    if goal.rules == @stages[0].rules { ledger.worth(@workers, goal) == goal.total(@formula) }
   }
-  claim every method { @rules == old @rules and @formula == old @formula }
+  claim every method { @stages == old @stages and @formula == old @formula }
 
 // Each worker starts with the terms of the formula that it's responsible for.
-pub fn Cluster.new(take rules: List<Rule>, formula: [Term], size: Size, timeout: Int) -> Cluster {
-  require size >= 1
-  claim result.rules == old rules and result.formula == formula
+pub fn Cluster.new(take stages: List<Stage>, formula: [Term], size: Size, timeout: Int) -> Cluster {
+  require size >= 1, stages.size >= 1
+  claim result.stages == old stages and result.formula == formula
 
   var shares = List.filled(size, Polynomial())
   for at, term in formula {
@@ -56,7 +57,7 @@ pub fn Cluster.new(take rules: List<Rule>, formula: [Term], size: Size, timeout:
       == shares.sum(share => share.worth(goal))
   }
 
-  Cluster { workers, rules, formula: proof_only(formula) }
+  Cluster { workers, stages, formula: proof_only(formula) }
 }
 
 pub fn Cluster.leader(self) -> read Leader {
@@ -79,7 +80,7 @@ pub fn Cluster.act(edit self, at: Size, action: Action, now: Int) -> PacketId? {
   require at < @workers.size
 
   spec before = @workers
-  sent = @workers[at].act(action, @rules, now) catch e {
+  sent = @workers[at].act(action, @stages, now) catch e {
     proof step_keeps_claims(before, at, @workers[at], none)
     fail e
   }
@@ -139,7 +140,7 @@ fn Cluster.put_on_wire(edit self, take packet: Packet) -> PacketId {
 pub fn Cluster.settled(self) -> List<Term> {
   claim terms.is_combined(result)
   claim every goal: Goal {
-    if @workers[0].has_announced() and goal.rules == @rules {
+    if @workers[0].has_announced() and goal.rules == @stages[0].rules {
       coefficient_in(result, goal.target) == goal.total(@formula)
     }
   } by {

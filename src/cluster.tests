@@ -32,7 +32,7 @@ test "in any order of events, the announcement comes, and only with the right an
 ) {
   var rng = random.new(seed)
   given = model.random_problem(edit rng)
-  var cluster = Cluster(given.rules, given.formula, size, timeout: 20), now = 0
+  var cluster = Cluster(given.stages, given.formula, size, timeout: 20), now = 0
   while cluster.leader().announcement is none {
     cluster.take_random_step(edit rng, now)
     now += 1

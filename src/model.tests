@@ -4,7 +4,7 @@ import big
 import random
 import ./helpers { term }
 import ./problem { Problem }
-import ./rewriting { Rule }
+import ./rewriting { Rule, Stage }
 import ./terms { Monomial, Term }
 
 fn random_monomial(edit rng: random.Rng, most: Int) -> Monomial {
@@ -23,15 +23,20 @@ pub fn random_problem(edit rng: random.Rng) -> Problem {
     if not replacement.is_empty() { rules.push(Rule { pattern, replacement }) }
   }
 
-  Problem { symbols: ["a", "b", "c"], rules, formula: random_terms(edit rng, 4) }
+  Problem {
+    symbols: ["a", "b", "c"],
+    stages: [Stage { rules }],
+    formula: random_terms(edit rng, 4),
+  }
 }
 
 // Rewrites every term by itself to the end, and only then combines like terms.
 pub fn answer(given: Problem) -> List<Term> {
+  [stage] = given.stages else panic("the model runs one stage at a time")
   var left = copy given.formula, totals = Map<Monomial, big.Integer>()
   symbols = List.filled_by(given.symbols.size, at => at)
   while left.pop() is some(next) {
-    matching = given.rules.filter(rule => symbols.all(at => next.monomial[at] >= rule.pattern[at]))
+    matching = stage.rules.filter(rule => symbols.all(at => next.monomial[at] >= rule.pattern[at]))
     if matching.first() is some(rule) {
       for part in rule.replacement {
         var monomial = copy next.monomial

@@ -5,10 +5,10 @@
 //     formula 3 a^4 - b
 import big
 import scan
-import ./rewriting { Rule }
+import ./rewriting { Rule, Stage }
 import ./terms { Monomial, Power, Term }
 
-pub data Problem { symbols: List<Text>, rules: List<Rule>, formula: List<Term> }
+pub data Problem { symbols: List<Text>, stages: List<Stage>, formula: List<Term> }
 
 pub data Mistake { line: Int, column: Int, message: Text }
 
@@ -39,7 +39,7 @@ pub fn parse(text: Str) -> Problem {
     fail Mistake { line: text.lines().size + 1, column: 1, message: "expected a `formula` line" }
   }
 
-  Problem { symbols: symbols.into_list(), rules, formula }
+  Problem { symbols: symbols.into_list(), stages: [Stage { rules }], formula }
 }
 
 fn read_symbols(edit scanner: scan.Scanner) -> Set<Text> {

@@ -13,9 +13,13 @@ const sample = """
 test "every part of the format is read" {
   expect parse(sample) == Problem {
     symbols: ["a", "b2"],
-    rules: [
-      Rule { pattern: [2, 0], replacement: [term(2, [1, 1]), term(-1, [0, 0])] },
-      Rule { pattern: [0, 3], replacement: [] },
+    stages: [
+      Stage {
+        rules: [
+          Rule { pattern: [2, 0], replacement: [term(2, [1, 1]), term(-1, [0, 0])] },
+          Rule { pattern: [0, 3], replacement: [] },
+        ],
+      },
     ],
     formula: [term(-1, [1, 0]), term(3, [4, 2]), term(7, [0, 1]), term(5, [0, 0])],
   }

@@ -8,6 +8,9 @@ import ./terms { Monomial, Power, Term }
 pub data Rule { pattern: Monomial, replacement: List<Term> }
   where replacement.all(term => term.monomial.size == pattern.size and term.monomial < pattern)
 
+// One part of a calculation. Its formula is the answer of the stage before.
+pub data Stage { rules: List<Rule> }
+
 pub type PowerTooLarge {}
 
 // Applies the first rule that matches, once. Returns none if no rule does. The choice depends only

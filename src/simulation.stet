@@ -44,16 +44,16 @@ pub type Simulation {
   last_copies: List<(Size, Int)>,
 }
   claim every method {
-    @cluster.rules == old @cluster.rules and @cluster.formula == old @cluster.formula
+    @cluster.stages == old @cluster.stages and @cluster.formula == old @cluster.formula
   }
 
 pub fn Simulation.new(given: Problem, take conditions: Conditions) -> Simulation {
-  claim result.cluster.rules == given.rules and result.cluster.formula == given.formula
+  claim result.cluster.stages == given.stages and result.cluster.formula == given.formula
 
   slowest_lap = conditions.workers * conditions.max_delay
   Simulation {
     cluster: Cluster(
-      given.rules,
+      given.stages,
       given.formula,
       conditions.workers,
       if conditions.timeout is some(ticks) { Int(ticks) } else { 4 * slowest_lap },

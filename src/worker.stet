@@ -4,7 +4,7 @@ import ./answer { Goal }
 import ./inbox { Inbox }
 import ./leader { Leader }
 import ./outbox { Outbox }
-import ./rewriting { Rule }
+import ./rewriting { Stage }
 import ./station { Station, Token }
 import ./steps { is_new, is_step, keeps_worth, may_send }
 import ./terms { Monomial, Polynomial, Term }
@@ -23,6 +23,7 @@ pub type Action = work | pass_token | check_timeout | transmit(resend_at: Int) |
 
 pub type Worker {
   pub readonly id: Size,
+  pub readonly stage: Size = 0,      // the latest that it has begun, counting from 0
   pub readonly pending: Polynomial,  // terms that it has yet to look at
   pub readonly settled: Polynomial,  // terms that no rule matches
   pub readonly inbox: Inbox,
@@ -150,16 +151,17 @@ fn Worker.receive_term(edit self, sender: Size, number: Size, term: Term) {
 }
 
 // Returns the packet that it sends, if any.
-pub fn Worker.act(edit self, action: Action, rules: [Rule], now: Int) -> Packet? {
+pub fn Worker.act(edit self, action: Action, stages: [Stage], now: Int) -> Packet? {
+  require @stage < stages.size
   claim is_step(old self, self, none)
   claim every goal: Goal {
-    if goal.rules == rules { keeps_worth(old self, self, none, goal) }
+    if goal.rules == stages[old @stage].rules { keeps_worth(old self, self, none, goal) }
   }
 
   claim if succeeds and result is some(packet) { may_send(self, packet) }
 
   match action {
-    :work => @work(rules)
+    :work => @work(stages[@stage])
     :pass_token => @pass_token(now)
     :check_timeout => @check_timeout(now)
     :transmit(resend_at) => return @transmit(now, resend_at)
@@ -171,16 +173,16 @@ pub fn Worker.act(edit self, action: Action, rules: [Rule], now: Int) -> Packet?
 
 // Rewrites one term, and sends each part to its owner. The hardest goes first, which gives the
 // simpler ones time to meet their like terms.
-pub fn Worker.work(edit self, rules: [Rule]) {
+pub fn Worker.work(edit self, stage: Stage) {
   claim is_step(old self, self, none)
 
   // Nothing is lost, even if the rewrite fails.
   claim every goal: Goal {
-    if goal.rules == rules { keeps_worth(old self, self, none, goal) }
+    if goal.rules == stage.rules { keeps_worth(old self, self, none, goal) }
   }
 
   term = @pending.take_hardest() else return
-  rewritten = rewriting.rewrite(rules, term) catch e {
+  rewritten = rewriting.rewrite(stage.rules, term) catch e {
     @pending.add(term)  // The worker mustn't pass for idle.
     fail e
   }

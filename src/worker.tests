@@ -1,4 +1,5 @@
 import ./helpers { term }
+import ./rewriting { Rule }
 import ./terms { Power }
 
 fn worker_with(id: Size, workers: Size, share: [Term]) -> Worker {
@@ -6,6 +7,8 @@ fn worker_with(id: Size, workers: Size, share: [Term]) -> Worker {
   for part in share { sum.add(part) }
   Worker(id, workers, sum, timeout: 100)
 }
+
+fn stage_with(take rules: List<Rule>) -> Stage { Stage { rules } }
 
 fn Worker.next_packet(edit self, now: Int = 0) -> Packet? { @transmit(now, resend_at: now + 1000) }
 
@@ -22,7 +25,7 @@ test "a repeated term gets another receipt, and changes nothing else" {
 
   expect worker.pending.terms() == [term(5, [1])] and worker.inbox.received == 1
 
-  worker.work([])
+  worker.work(stage_with([]))
   _ = worker.receive(packet)
   expect worker.is_idle() and worker.settled.terms() == [term(5, [1])]
 }
@@ -30,7 +33,7 @@ test "a repeated term gets another receipt, and changes nothing else" {
 test "each part of a rewritten term goes to its owner" {
   parts = List.filled_by(9, power => term(1, [Power(power)]))
   var worker = worker_with(1, 3, [term(1, [9])]), sent = List<Term>()
-  worker.work([Rule { pattern: [9], replacement: parts }])
+  worker.work(stage_with([Rule { pattern: [9], replacement: parts }]))
   while worker.next_packet() is some(packet) {
     :term(_, part) = packet.body else panic("worker 1 has no token")
     expect packet.to == rewriting.owner(part.monomial, 3) and packet.to != 1
@@ -45,7 +48,7 @@ test "each part of a rewritten term goes to its owner" {
 test "a worker that can't rewrite a term stays active" {
   var worker = worker_with(0, 1, [term(1, [1, Int.max_value()])])
   rule = Rule { pattern: [1, 0], replacement: [term(1, [0, 1])] }
-  expect worker.work([rule]) fails rewriting.PowerTooLarge {}
+  expect worker.work(stage_with([rule])) fails rewriting.PowerTooLarge {}
   expect not worker.is_idle()
 }
 
@@ -55,7 +58,7 @@ test "an active worker keeps the token until it's idle" {
   worker.pass_token(0)
   expect worker.next_packet() is none
 
-  worker.work([])
+  worker.work(stage_with([]))
   worker.pass_token(0)
   expect worker.next_packet()
     == Packet { from: 1, to: 0, body: :token(Token { round: 1, since: 0, unvisited: 1 }) }
@@ -89,7 +92,7 @@ test "a leader that holds its token behind a full link waits only to resend" {
   var worker = worker_with(0, 2, [term(1, [1, 0])])
   while not worker.pending.is_empty() {
     expect worker.next_duty(5000) == 0
-    worker.work([Rule { pattern: [1, 0], replacement: parts }])
+    worker.work(stage_with([Rule { pattern: [1, 0], replacement: parts }]))
   }
 
   while worker.next_packet() is not none {}
