@@ -67,7 +67,9 @@ pub fn Cluster.leader(self) -> read Leader {
   // So any term that's still on the wire is a repeat, which its receiver will ignore.
   claim if result.announcement is not none {
     every _, packet in @wire {
-      if packet.body is :term(number, _) { @workers[packet.to].inbox.from[packet.from].has(number) }
+      if packet.body is :term(number, _, _) {
+        @workers[packet.to].inbox.from[packet.from].has(number)
+      }
     }
   }
 

@@ -1,17 +1,20 @@
 // The extra duties of worker 0, which starts each round of the token and judges it.
 import ./station { Token }
 
-pub type Ending = returned(Token) | timed_out
+pub type Ending = returned(Token) | finished_stage(Token) | timed_out
+
+// What worker 0 has to start once it has judged a token. A stage starts with a new round.
+pub type Next = nothing | round | stage
 
 pub data Round { number: Size, started_at: Int, ended_at: Int, ending: Ending }
 
 pub data Homecoming { token: Token, tick: Int }
 
 pub type Leader {
-  pub readonly earlier: List<Round> = [],       // the rounds that settled nothing
-  pub readonly late: Map<Size, Token> = Map(),  // replaced tokens that it has judged, by round
-  pub readonly announcement: Homecoming? = none,
-  pub readonly started_at: Int = 0,  // of the current round
+  pub readonly earlier: List<Round> = [],         // the rounds before the current one
+  pub readonly late: Map<Size, Token> = Map(),    // replaced tokens that it has judged, by round
+  pub readonly announcement: Homecoming? = none,  // that the last stage has finished
+  pub readonly started_at: Int = 0,               // of the current round
   timeout: Int,
 }
   // A round that timed out stays on record, and its token is never the one that announces.
@@ -35,26 +38,34 @@ pub fn Leader.round(self) -> Size { @earlier.size + 1 }
 // When the current round's token is overdue.
 pub fn Leader.deadline(self) -> Int { @started_at + @timeout }
 
-// Judges a token that has been all the way around. Returns true if a new round has to start.
-pub fn Leader.judge(edit self, take token: Token, now: Int) -> Bool {
+// Judges a token that has been all the way around.
+pub fn Leader.judge(edit self, take token: Token, now: Int, is_last_stage: Bool) -> Next {
+  // A stage is ended by the current round's token, if it's conclusive, and by no other.
   claim if old @announcement is none {
-    (@announcement is not none) == (old token.round == old @round() and old token.is_conclusive())
+    is_over = old token.round == old @round() and old token.is_conclusive()
+    (@announcement is not none) == (is_over and is_last_stage)
+      and (result is :stage) == (is_over and not is_last_stage)
+  } else {
+    result is :nothing
   }
 
-  if @announcement is not none { return false }
+  if @announcement is not none { return :nothing }
   if token.round != @round() {
     round = token.round
     @late[round] = token
-    return false
+    return :nothing
   }
 
-  if token.is_conclusive() {
+  if not token.is_conclusive() {
+    @end_round(:returned(token), now)
+    :round
+  } else if is_last_stage {
     @announcement = Homecoming { token, tick: now }
-    return false
+    :nothing
+  } else {
+    @end_round(:finished_stage(token), now)
+    :stage
   }
-
-  @end_round(:returned(token), now)
-  true
 }
 
 // Gives up on a token that's overdue. Returns true if it did, and so a new round has to start.

@@ -4,9 +4,9 @@ fn clean_token(round: Size) -> Token {
 
 test "a conclusive token announces, and nothing changes afterward" {
   var leader = Leader(10)
-  expect not leader.judge(clean_token(1), 7)
+  expect leader.judge(clean_token(1), 7, is_last_stage: true) == :nothing
   expect not leader.check_timeout(1000)
-  expect not leader.judge(Token { ..clean_token(1), sent: 4 }, 1001)
+  expect leader.judge(Token { ..clean_token(1), sent: 4 }, 1001, is_last_stage: true) == :nothing
   expect leader.announcement == Homecoming { token: clean_token(1), tick: 7 }
   expect leader.earlier == []
 }
@@ -14,7 +14,7 @@ test "a conclusive token announces, and nothing changes afterward" {
 test "an inconclusive token is recorded, and starts a new round" {
   var leader = Leader(10)
   token = each(Token { ..clean_token(1), sent: 4 }, Token { ..clean_token(1), woken: [1] })
-  expect leader.judge(token, 7)
+  expect leader.judge(token, 7, is_last_stage: each(true, false)) == :round
   expect leader.earlier
     == [Round { number: 1, started_at: 0, ended_at: 7, ending: :returned(token) }]
   expect leader.round() == 2 and leader.announcement is none
@@ -23,11 +23,11 @@ test "an inconclusive token is recorded, and starts a new round" {
 test "a replaced token can't announce, however clean it is" {
   var leader = Leader(10)
   expect leader.check_timeout(10)
-  expect not leader.judge(clean_token(1), 11)
+  expect leader.judge(clean_token(1), 11, is_last_stage: true) == :nothing
   expect leader.announcement is none
   expect leader.late.get(1) == clean_token(1)
 
-  expect not leader.judge(clean_token(2), 12)
+  expect leader.judge(clean_token(2), 12, is_last_stage: true) == :nothing
   expect leader.announcement?.token == clean_token(2)
 }
 
@@ -38,4 +38,14 @@ test "each timeout is twice as long as the one before" {
   }
 
   expect ticks == [10, 30, 70]
+}
+
+test "a stage is ended only by the current token, and the doubled timeout carries on" {
+  var leader = Leader(10)
+  expect leader.check_timeout(10)
+  expect leader.judge(clean_token(1), 11, is_last_stage: false) == :nothing
+  expect leader.judge(clean_token(2), 12, is_last_stage: false) == :stage
+  expect leader.earlier[1]
+    == Round { number: 2, started_at: 10, ended_at: 12, ending: :finished_stage(clean_token(2)) }
+  expect leader.round() == 3 and leader.deadline() == 32 and leader.announcement is none
 }

@@ -11,18 +11,25 @@ pub fn describe(run: Simulation, symbols: [Text]) -> Text {
   claim if not run.cluster.workers[0].has_announced() { coefficients never called }
 
   head = run.cluster.leader()
-  var text = ""
+  stages = run.cluster.stages.size
+
+  // A token counts from the start of the run. Each term of an earlier stage was both sent and
+  // received, so taking those off both counts leaves this stage's.
+  var text = "", earlier_terms = 0
   for round in head.earlier {
-    text.add("{heading(round.number, round.started_at, round.ended_at)}: {reason(round, run)}\n")
+    text.add("{heading(round.number, round.started_at, round.ended_at)}: ")
+    text.add("{outcome(round, earlier_terms, run)}\n")
+    if round.ending is :finished_stage(token) { earlier_terms = token.sent }
   }
 
   if head.announcement is some(announced) {
-    counted = announced.token.sent.with_noun("term", "terms")
     text.add("{heading(head.round(), head.started_at, announced.tick)}: ")
-    text.add("finished: {counted} sent and received, and nobody was woken\n")
+    text.add("{completion(announced.token, earlier_terms, stages)}\n")
     text.add("\n{coefficients(run.cluster.settled(), symbols)}")
   } else {
-    text.add("Round {head.round()}, from tick {head.started_at}: the run was stopped first\n")
+    stage = if stages == 1 { "" } else { ", in {stage_name(run.cluster.workers[0].stage, stages)}" }
+    text.add("Round {head.round()}, from tick {head.started_at}: ")
+    text.add("the run was stopped first{stage}\n")
   }
 
   text + "\n" + network(run.traffic)
@@ -30,9 +37,18 @@ pub fn describe(run: Simulation, symbols: [Text]) -> Text {
 
 fn heading(round: Size, from: Int, to: Int) -> Text { "Round {round}, ticks {from}-{to}" }
 
-fn reason(round: Round, run: Simulation) -> Text {
+fn stage_name(stage: Size, stages: Size) -> Text { "stage {stage + 1} of {stages}" }
+
+fn completion(token: Token, earlier_terms: Int, stages: Size) -> Text {
+  stage = if stages == 1 { "" } else { " {stage_name(token.stage, stages)}" }
+  counted = (token.sent - earlier_terms).with_noun("term", "terms")
+  "finished{stage}: {counted} sent and received, and nobody was woken"
+}
+
+fn outcome(round: Round, earlier_terms: Int, run: Simulation) -> Text {
   match round.ending {
-    :returned(token) => "inconclusive: {doubts(token).join("; ")}"
+    :returned(token) => "inconclusive: {doubts(token, earlier_terms).join("; ")}"
+    :finished_stage(token) => completion(token, earlier_terms, run.cluster.stages.size)
     :timed_out => {
       replaced = "timed out: {delay(run.overdue[round.number])}"
       tick = run.came_back.get(round.number) else return replaced
@@ -41,11 +57,11 @@ fn reason(round: Round, run: Simulation) -> Text {
   }
 }
 
-fn doubts(token: Token) -> List<Text> {
+fn doubts(token: Token, earlier_terms: Int) -> List<Text> {
   var found = List<Text>()
   if token.sent != token.received {
-    sent = token.sent.with_noun("term", "terms")
-    found.push("counted {sent} sent but {token.received.with_commas()} received")
+    sent = (token.sent - earlier_terms).with_noun("term", "terms")
+    found.push("counted {sent} sent but {(token.received - earlier_terms).with_commas()} received")
   }
 
   if not token.woken.is_empty() {

@@ -69,7 +69,7 @@ spec fn has_sound_tokens(member: Worker, workers: [Worker]) -> Bool {
 // What's true of every packet on the wire, however old.
 pub spec fn is_genuine(packet: Packet, workers: [Worker]) -> Bool {
   is_ring(workers) and packet.from < workers.size and match packet.body {
-    :term(number, term) => workers[packet.from].outbox.has_sent(packet.to, number, term)
+    :term(number, term, _) => workers[packet.from].outbox.has_sent(packet.to, number, term)
     :token(token) => token.unvisited == packet.to + 1 and is_sound(token, workers)
     :term_receipt(number) =>
       packet.to < workers.size and workers[packet.from].inbox.from[packet.to].has(number)

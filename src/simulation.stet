@@ -173,7 +173,7 @@ fn Simulation.deliver_arrivals(edit self) {
 
 fn Simulation.deliver(edit self, id: PacketId) {
   receiver = @cluster.wire[id].to
-  is_term = @cluster.wire[id].body is :term(_, _)
+  is_term = @cluster.wire[id].body is :term(_, _, _)
   received = @cluster.workers[receiver].inbox.received
   if @cluster.deliver(id) is some(receipt) { @carry(receipt) }
   if is_term and @cluster.workers[receiver].inbox.received == received {

@@ -39,6 +39,7 @@ test "under any faults, a run ends with the model's answer" (
   for round in simulation.cluster.leader().earlier {
     match round.ending {
       :returned(token) => expect token.sent != token.received or token.woken != []
+      :finished_stage(_) => panic("there's only one stage")
       :timed_out => expect simulation.overdue.has(round.number)
     }
   }

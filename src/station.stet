@@ -10,7 +10,8 @@ pub data Token {
   round: Size,
   since: Size,      // a round that had visited every worker before this one began, or 0
   unvisited: Size,  // the workers below this number have yet to see it
-  sent: Int = 0,    // by the workers that it has visited
+  stage: Size = 0,  // worker 0's, when the round began
+  sent: Int = 0,    // by the workers that it has visited, since the run began
   received: Int = 0,
   woken: List<Size> = [],  // those of them that received a term after round `since` had passed
 }

@@ -42,7 +42,7 @@ pub spec fn keeps_numbering(before: Worker, after: Worker, incoming: Packet?) ->
       horizon == before.inbox.from[from].horizon()
         or (incoming is some(packet)
           and packet.from == from
-          and packet.body is :term(number, _)
+          and packet.body is :term(number, _, _)
           and horizon == number + 1)
     }
 }
@@ -59,7 +59,7 @@ pub spec fn keeps_arrivals(before: Worker, after: Worker, incoming: Packet?) -> 
 
 pub spec fn number_from(incoming: Packet?, from: Int) -> Size? {
   packet = try incoming
-  if packet.from == from and packet.body is :term(number, _) { number } else { none }
+  if packet.from == from and packet.body is :term(number, _, _) { number } else { none }
 }
 
 // It gives up a term that it has sent only for that term's own receipt.
@@ -130,7 +130,7 @@ pub spec fn is_stamped(held: Token, token: Token, member: Worker) -> Bool {
 // A receipt is only given for a term that has arrived.
 pub spec fn may_send(sender: Worker, packet: Packet) -> Bool {
   packet.from == sender.id and match packet.body {
-    :term(number, term) => sender.outbox.has_sent(packet.to, number, term)
+    :term(number, term, _) => sender.outbox.has_sent(packet.to, number, term)
     :token(token) => sender.station.outgoing == token and token.unvisited == packet.to + 1
     :term_receipt(number) =>
       packet.to < sender.ring_size() and sender.inbox.from[packet.to].has(number)
@@ -155,5 +155,9 @@ pub spec fn keeps_worth(before: Worker, after: Worker, incoming: Packet?, goal: 
 pub spec fn gain(member: Worker, incoming: Packet?, goal: Goal) -> Int {
   packet = incoming else return 0
   arrivals = member.inbox.from.get(packet.from) else return 0
-  if packet.body is :term(number, term) and not arrivals.has(number) { goal.worth(term) } else { 0 }
+  if packet.body is :term(number, term, _) and not arrivals.has(number) {
+    goal.worth(term)
+  } else {
+    0
+  }
 }

@@ -13,7 +13,7 @@ pub data Packet { from: Size, to: Size, body: Body }
 
 // A receipt only says that a packet has arrived, and nothing about the work that it leads to.
 pub type Body =
-  | term(number: Size, term: Term)
+  | term(number: Size, term: Term, sender_stage: Size)
   | term_receipt(number: Size)
   | token(Token)
   | token_receipt(round: Size)
@@ -112,8 +112,8 @@ pub fn Worker.receive(edit self, take packet: Packet) -> Packet? {
 
   // A term is counted and added on its first arrival, and a repeat changes neither.
   claim identical(@settled, old @settled)
-  claim if old packet.body is :term(number, _) { @inbox.from[old packet.from].has(number) }
-  claim if old packet.body is :term(number, term)
+  claim if old packet.body is :term(number, _, _) { @inbox.from[old packet.from].has(number) }
+  claim if old packet.body is :term(number, term, _)
       and not (old @inbox.from)[old packet.from].has(number) {
     @inbox.received == old @inbox.received + 1 and every monomial: Monomial {
       added = if monomial == term.monomial { term.coefficient.value() } else { 0 }
@@ -125,12 +125,19 @@ pub fn Worker.receive(edit self, take packet: Packet) -> Packet? {
 
   sender = packet.from
   match take packet.body {
-    :term(number, term) => {
-      @receive_term(sender, number, term)
+    :term(number, term, sender_stage) => {
+      if @inbox.accept(sender, number) {
+        // A new term is of its sender's stage, since an earlier stage's have all arrived before.
+        @catch_up(sender_stage)
+        @pending.add(term)
+        @station.note_term()
+      }
+
       return Packet { from: @id, to: sender, body: :term_receipt(number) }
     }
     :token(token) => {
       round = token.round
+      @catch_up(token.stage)
       @station.hold(token)
       return Packet { from: @id, to: sender, body: :token_receipt(round) }
     }
@@ -141,13 +148,12 @@ pub fn Worker.receive(edit self, take packet: Packet) -> Packet? {
   none
 }
 
-fn Worker.receive_term(edit self, sender: Size, number: Size, term: Term) {
-  require sender < @ring_size()
-
-  if @inbox.accept(sender, number) {
-    @pending.add(term)
-    @station.note_term()
-  }
+// Begins a stage, unless it already has. The terms that it had settled are its share of that
+// stage's formula.
+fn Worker.catch_up(edit self, stage: Size) {
+  if stage <= @stage { return }
+  @stage = stage
+  @pending = replace(edit @settled, Polynomial())
 }
 
 // Returns the packet that it sends, if any.
@@ -162,7 +168,7 @@ pub fn Worker.act(edit self, action: Action, stages: [Stage], now: Int) -> Packe
 
   match action {
     :work => @work(stages[@stage])
-    :pass_token => @pass_token(now)
+    :pass_token => @pass_token(stages, now)
     :check_timeout => @check_timeout(now)
     :transmit(resend_at) => return @transmit(now, resend_at)
     :crash => @crash()
@@ -209,15 +215,21 @@ fn Worker.hand_out(edit self, take parts: List<Term>) {
 }
 
 // An active worker keeps the token until it's idle.
-pub fn Worker.pass_token(edit self, now: Int) {
+pub fn Worker.pass_token(edit self, stages: [Stage], now: Int) {
   claim is_step(old self, self, none)
 
   if not @is_idle() { return }
   token = @station.stamp(@outbox.sent, @inbox.received) else return
-  if edit @leader is some(leader) {
-    if leader.judge(token, now) { start_round(edit @station, leader, @inbox.from.size, now) }
-  } else {
+  edit leader = @leader else {
     @station.send(token, now)
+    return
+  }
+
+  next = leader.judge(token, now, is_last_stage: @stage + 1 == stages.size)
+  round = leader.round()
+  if next is :stage { @catch_up(@stage + 1) }
+  if next is not :nothing {
+    start_round(edit @station, round, @stage, @inbox.from.size, now)
   }
 }
 
@@ -232,12 +244,14 @@ pub fn Worker.check_timeout(edit self, now: Int) {
 
   if @is_token_home() { return }
   edit leader = @leader else return
-  if leader.check_timeout(now) { start_round(edit @station, leader, @inbox.from.size, now) }
+  if leader.check_timeout(now) {
+    start_round(edit @station, leader.round(), @stage, @inbox.from.size, now)
+  }
 }
 
 // The leader is the last stop, so a round that has passed it has passed every worker.
-fn start_round(edit station: Station, leader: Leader, workers: Size, now: Int) {
-  station.send(Token { round: leader.round(), since: station.last_round, unvisited: workers }, now)
+fn start_round(edit station: Station, round: Size, stage: Size, workers: Size, now: Int) {
+  station.send(Token { round, since: station.last_round, unvisited: workers, stage }, now)
 }
 
 // Returns the next packet that's due. Unless its receipt comes, it's due again at `resend_at`.
@@ -247,7 +261,7 @@ pub fn Worker.transmit(edit self, now: Int, resend_at: Int) -> Packet? {
 
   // Resending a term doesn't count it again, and repeats both its number and its contents.
   claim @outbox.sent == old @outbox.sent and @outbox.unconfirmed == old @outbox.unconfirmed
-  claim if result is some(packet) and packet.body is :term(number, term) {
+  claim if result is some(packet) and packet.body is :term(number, term, _) {
     @outbox.unconfirmed.get((packet.to, number)) == term
   }
 
@@ -256,7 +270,7 @@ pub fn Worker.transmit(edit self, now: Int, resend_at: Int) -> Packet? {
   }
 
   letter = try @outbox.next_letter(now, resend_at)
-  Packet { from: @id, to: letter.to, body: :term(letter.number, letter.term) }
+  Packet { from: @id, to: letter.to, body: :term(letter.number, letter.term, @stage) }
 }
 
 // A worker that goes down loses the token that it holds, and keeps everything else.

@@ -10,6 +10,8 @@ fn worker_with(id: Size, workers: Size, share: [Term]) -> Worker {
 
 fn stage_with(take rules: List<Rule>) -> Stage { Stage { rules } }
 
+fn stages(count: Size) -> List<Stage> { List.filled(count, stage_with([])) }
+
 fn Worker.next_packet(edit self, now: Int = 0) -> Packet? { @transmit(now, resend_at: now + 1000) }
 
 fn token_packet(token: Token) -> Packet {
@@ -18,7 +20,7 @@ fn token_packet(token: Token) -> Packet {
 
 test "a repeated term gets another receipt, and changes nothing else" {
   var worker = worker_with(1, 2, [])
-  packet = Packet { from: 0, to: 1, body: :term(0, term(5, [1])) }
+  packet = Packet { from: 0, to: 1, body: :term(0, term(5, [1]), 0) }
   for _ in 0..3 {
     expect worker.receive(packet) == Packet { from: 1, to: 0, body: :term_receipt(0) }
   }
@@ -35,7 +37,7 @@ test "each part of a rewritten term goes to its owner" {
   var worker = worker_with(1, 3, [term(1, [9])]), sent = List<Term>()
   worker.work(stage_with([Rule { pattern: [9], replacement: parts }]))
   while worker.next_packet() is some(packet) {
-    :term(_, part) = packet.body else panic("worker 1 has no token")
+    :term(_, part, _) = packet.body else panic("worker 1 has no token")
     expect packet.to == rewriting.owner(part.monomial, 3) and packet.to != 1
     sent.push(part)
   }
@@ -55,11 +57,11 @@ test "a worker that can't rewrite a term stays active" {
 test "an active worker keeps the token until it's idle" {
   var worker = worker_with(1, 2, [term(1, [1])])
   _ = worker.receive(token_packet(Token { round: 1, since: 0, unvisited: 2 }))
-  worker.pass_token(0)
+  worker.pass_token(stages(1), 0)
   expect worker.next_packet() is none
 
   worker.work(stage_with([]))
-  worker.pass_token(0)
+  worker.pass_token(stages(1), 0)
   expect worker.next_packet()
     == Packet { from: 1, to: 0, body: :token(Token { round: 1, since: 0, unvisited: 1 }) }
 }
@@ -69,7 +71,7 @@ test "the leader starts a round that looks back to the last one that came home" 
   expect worker.next_packet() == token_packet(Token { round: 1, since: 0, unvisited: 3 })
 
   _ = worker.receive(token_packet(Token { round: 1, since: 0, unvisited: 1, sent: 1 }))
-  worker.pass_token(9)
+  worker.pass_token(stages(1), 9)
   expect worker.next_packet(9) == token_packet(Token { round: 2, since: 1, unvisited: 3 })
 
   worker.check_timeout(109)
@@ -100,4 +102,44 @@ test "a leader that holds its token behind a full link waits only to resend" {
 
   _ = worker.receive(token_packet(Token { round: 1, since: 0, unvisited: 1 }))
   expect not worker.is_idle() and worker.next_duty(5000) == 1000
+}
+
+// A worker of two that has settled one term, and is still in the first stage.
+fn settled_worker(id: Size) -> Worker {
+  var worker = worker_with(id, 2, [term(3, [1])])
+  worker.work(stage_with([]))
+  worker
+}
+
+test "the leader begins the next stage as it ends one, and sends its token at once" {
+  var worker = settled_worker(0)
+  _ = worker.receive(token_packet(Token { round: 1, since: 0, unvisited: 1 }))
+  worker.pass_token(stages(2), 9)
+  expect worker.stage == 1 and not worker.has_announced()
+  expect worker.pending.terms() == [term(3, [1])] and worker.settled.is_empty()
+  expect worker.next_packet(9) == token_packet(Token { round: 2, since: 1, unvisited: 2, stage: 1 })
+}
+
+test "a token begins its stage once, and that neither counts a term nor wakes the worker" {
+  var worker = settled_worker(1)
+  packet = token_packet(Token { round: 2, since: 1, unvisited: 2, stage: 1 })
+  _ = worker.receive(packet)
+  expect worker.stage == 1 and worker.pending.terms() == [term(3, [1])]
+  expect worker.inbox.received == 0 and worker.station.woken_after is none
+
+  worker.work(stage_with([]))
+  _ = worker.receive(each(packet, token_packet(Token { round: 1, since: 0, unvisited: 2 })))
+  expect worker.stage == 1 and worker.is_idle() and worker.settled.terms() == [term(3, [1])]
+}
+
+test "a new term begins its stage, and one that's resent from the stage before doesn't" {
+  var worker = settled_worker(1)
+  _ = worker.receive(Packet { from: 0, to: 1, body: :term(0, term(4, [1]), 0) })
+  worker.work(stage_with([]))
+
+  _ = worker.receive(Packet { from: 0, to: 1, body: :term(0, term(4, [1]), 1) })
+  expect worker.stage == 0 and worker.is_idle()
+
+  _ = worker.receive(Packet { from: 0, to: 1, body: :term(1, term(10, [1]), 1) })
+  expect worker.stage == 1 and worker.pending.terms() == [term(17, [1])]
 }
