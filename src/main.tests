@@ -313,3 +313,42 @@ test "a reader that goes away ends the tool with 141" with scenarios {
     expect process.wait_for_exit(1m) == 141
   })
 }
+
+const truncate_first = "symbols m g\nrule g^2 -> 0\nthen\nrule m -> g + 1\nformula m^2 + g^2\n"
+
+test "a rule applies only in its own stage" with scenarios {
+  expected = """
+    Round 1, ticks 0-1: finished stage 1 of 2: 0 terms sent and received, and nobody was woken
+    Round 2, ticks 1-7: finished stage 2 of 2: 0 terms sent and received, and nobody was woken
+
+    Final coefficients:
+      1  g^2
+      2  g
+      1  1
+
+    Network: 4 packets sent, 0 duplicated, 0 lost; 0 repeated terms ignored
+
+    """
+  with_tool(() => {
+    expect run_command("--workers 1 --delay 1 --timeout 100", input: truncate_first)
+      == CommandResult { stdout: expected }
+  })
+}
+
+test "a run that's stopped early names worker 0's stage" with scenarios {
+  expected = """
+    Round 1, ticks 0-1: finished stage 1 of 2: 0 terms sent and received, and nobody was woken
+    Round 2, from tick 1: the run was stopped first, in stage 2 of 2
+
+    Network: 4 packets sent, 0 duplicated, 0 lost; 0 repeated terms ignored
+
+    """
+  with_tool(() => {
+    expect run_command("--workers 1 --delay 1 --timeout 100 --max-ticks 4", input: truncate_first)
+      == CommandResult {
+        exit_code: 1,
+        stdout: expected,
+        stderr: "algebra: completion wasn't announced in 4 ticks\n",
+      }
+  })
+}

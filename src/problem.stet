@@ -3,6 +3,8 @@
 //     symbols a b            # from the hardest to the simplest
 //     rule a^2 -> 2 a b - 1
 //     formula 3 a^4 - b
+//     then                   # a new stage, which starts from the answer so far
+//     rule b^2 -> b
 import big
 import scan
 import ./rewriting { Rule, Stage }
@@ -16,19 +18,26 @@ const digits = ascii_set_where(c => c.is_digit())
 const name_bytes = ascii_set_where(c => c.is_letter() or c.is_digit() or c == '_')
 
 pub fn parse(text: Str) -> Problem {
-  var symbols = Set<Text>(), rules = List<Rule>(), formula = List<Term>()
+  var symbols = Set<Text>(), stages = List<Stage>(), formula = List<Term>()
   for index, line in text.lines() {
     var scanner = scan.new(line, scan.Comments { line: "#" })
     if scanner.skip_to_token() is none { continue }
     {
       if symbols.is_empty() {
         symbols = read_symbols(edit scanner)
+        stages.push(Stage { rules: [] })
       } else if scanner.eat_keyword("rule", name_bytes) {
-        rules.push(read_rule(edit scanner, symbols))
+        stages[stages.size - 1].rules.push(read_rule(edit scanner, symbols))
       } else if scanner.eat_keyword("formula", name_bytes) {
         formula.append(read_sum(edit scanner, symbols))
+      } else if scanner.eat_keyword("then", name_bytes) {
+        if scanner.skip_to_token() is not none {
+          fail scanner.error("expected the end of the line")
+        }
+
+        stages.push(Stage { rules: [] })
       } else {
-        fail scanner.error("expected `rule` or `formula`")
+        fail scanner.error("expected `rule` or `formula`, or `then` for a new stage")
       }
     } catch e {
       fail Mistake { line: index + 1, column: e.column, message: e.message }
@@ -39,7 +48,7 @@ pub fn parse(text: Str) -> Problem {
     fail Mistake { line: text.lines().size + 1, column: 1, message: "expected a `formula` line" }
   }
 
-  Problem { symbols: symbols.into_list(), stages: [Stage { rules }], formula }
+  Problem { symbols: symbols.into_list(), stages, formula }
 }
 
 fn read_symbols(edit scanner: scan.Scanner) -> Set<Text> {

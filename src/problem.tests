@@ -42,7 +42,7 @@ test mistake_in {
   "symbols"                                  => "1:8: expected a symbol"
   "symbols a 2"                              => "1:11: expected a symbol"
   "symbols a b a"                            => "1:13: `a` is listed twice"
-  "symbols a\nsymbols b"                     => "2:1: expected `rule` or `formula`"
+  "symbols a\nsymbols b"                     => "2:1: expected `rule` or `formula`, or `then` for a new stage"
   "symbols a\nformula"                       => "2:8: expected a term"
   "symbols a\nformula a +"                   => "2:12: expected a term"
   "symbols a\nformula a 2"                   => "2:11: expected `+`, `-` or the end of the line"
@@ -66,4 +66,11 @@ test "a rule that might rewrite forever is refused" {
 test "a monomial reads back as it's written" (a: Power, b: Power) {
   text = monomial_text([a, b], ["a", "b"])
   expect parse("symbols a b\nformula {text}").formula == [term(1, [a, b])]
+}
+
+test "a rule belongs to its own stage, and every formula to the first" {
+  given = parse("symbols a\nthen # nothing yet\nrule a -> 0\nformula a\nthen\nformula 2")
+  expect given.stages.map(stage => stage.rules)
+    == [[], [Rule { pattern: [1], replacement: [] }], []]
+  expect given.formula == [term(1, [1]), term(2, [0])]
 }
