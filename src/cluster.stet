@@ -39,7 +39,7 @@ pub fn Cluster.new(take stages: List<Stage>, formula: [Term], size: Size, timeou
       shares.sum(share => share.worth(goal)) == goal.total(formula[..at])
     }
 
-    shares[rewriting.owner(term.monomial, size)].add(term)
+    shares[rewriting.owner(term.monomial, stages[0].places, size)].add(term)
   }
 
   var workers = List<Worker>()
@@ -97,7 +97,7 @@ pub fn Cluster.deliver(edit self, id: PacketId) -> PacketId? {
   at = packet.to
   spec before = @workers
   spec delivered = packet
-  receipt = @workers[at].receive(packet)
+  receipt = @workers[at].receive(packet, @stages)
   proof step_keeps_claims(before, at, @workers[at], delivered)
   @put_on_wire(try receipt)
 }

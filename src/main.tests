@@ -352,3 +352,94 @@ test "a run that's stopped early names worker 0's stage" with scenarios {
       }
   })
 }
+
+const eliminate_twice = """
+  symbols s t u m
+  formula s^2 + t^2 + u^2
+  rule s -> -t - u + 4 m^2
+  rule m^4 -> 0
+  then symbols u t s m
+  rule u -> -t - s + 4 m^2
+  """
+
+test "a later stage has its own order and its own counts" with scenarios {
+  expected = """
+    Round 1, ticks 0-9: inconclusive: counted 11 terms sent but 8 received; workers 0, 1, 2 were woken since the start
+    Round 2, ticks 9-21: inconclusive: workers 0, 2, 3 were woken since round 1
+    Round 3, ticks 21-28: finished stage 1 of 2: 11 terms sent and received, and nobody was woken
+    Round 4, ticks 28-40: inconclusive: counted 8 terms sent but 4 received; workers 0, 1 were woken since round 3
+    Round 5, ticks 40-53: inconclusive: workers 1, 2, 3 were woken since round 4
+    Round 6, ticks 53-62: finished stage 2 of 2: 13 terms sent and received, and nobody was woken
+
+    Final coefficients:
+       2  t^2
+       2  t s
+      -8  t m^2
+       2  s^2
+      -8  s m^2
+
+    Network: 96 packets sent, 0 duplicated, 0 lost; 0 repeated terms ignored
+
+    """
+  with_tool(() => {
+    expect run_command("", input: eliminate_twice) == CommandResult { stdout: expected }
+  })
+}
+
+test "faults and timeouts carry on from one stage into the next" with scenarios {
+  expected = """
+    Round 1, ticks 0-8: inconclusive: counted 11 terms sent but 7 received; workers 0, 1, 2 were woken since the start
+    Round 2, ticks 8-17: inconclusive: workers 0, 1, 2, 3 were woken since round 1
+    Round 3, ticks 17-34: finished stage 1 of 2: 11 terms sent and received, and nobody was woken
+    Round 4, ticks 34-54: timed out: the token was on its way to worker 0; it came back at tick 68 and was ignored
+    Round 5, ticks 54-94: timed out: the token was on its way to worker 1, after 30 ticks waiting for worker 2, which was down
+    Round 6, ticks 94-105: inconclusive: workers 2, 3 were woken since round 4
+    Round 7, ticks 105-121: finished stage 2 of 2: 13 terms sent and received, and nobody was woken
+
+    Final coefficients:
+       2  t^2
+       2  t s
+      -8  t m^2
+       2  s^2
+      -8  s m^2
+
+    Network: 147 packets sent, 41 duplicated, 27 lost; 18 repeated terms ignored
+
+    """
+  with_tool(() => {
+    expect run_command(
+      "--loss 20 --duplicates 30 --timeout 20 --down 2 60 90 --seed 83",
+      input: eliminate_twice,
+    ) == CommandResult { stdout: expected }
+  })
+}
+
+test "a stage may have no rules, and a late formula feeds the first" with scenarios {
+  input = "symbols a b\nformula a^2 b\nthen symbols b a   # no rules\nthen\nformula 5 a b^2\n"
+  expected = """
+    Round 1, ticks 0-2: finished stage 1 of 3: 0 terms sent and received, and nobody was woken
+    Round 2, ticks 2-5: finished stage 2 of 3: 0 terms sent and received, and nobody was woken
+    Round 3, ticks 5-8: finished stage 3 of 3: 0 terms sent and received, and nobody was woken
+
+    Final coefficients:
+      5  b^2 a
+      1  b a^2
+
+    Network: 12 packets sent, 0 duplicated, 0 lost; 0 repeated terms ignored
+
+    """
+  with_tool(() => {
+    expect run_command("--workers 2 --delay 1", input: input) == CommandResult { stdout: expected }
+  })
+}
+
+test "an order that leaves out a symbol is refused, and so is a rule that goes against one"
+    with scenarios {
+  reason = "isn't simpler than the pattern, with the symbols in the order that they're listed"
+  with_tool(() => {
+    expect run_command("", input: "symbols a b c\nformula a\nthen symbols c a\n")
+      == refusal("line 3, column 17: `b` is missing from the new order")
+    expect run_command("", input: "symbols a b\nformula a\nthen symbols b a\nthen\nrule a -> b\n")
+      == refusal("line 5, column 11: `b` {reason}")
+  })
+}

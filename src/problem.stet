@@ -3,14 +3,18 @@
 //     symbols a b            # from the hardest to the simplest
 //     rule a^2 -> 2 a b - 1
 //     formula 3 a^4 - b
-//     then                   # a new stage, which starts from the answer so far
-//     rule b^2 -> b
+//     then symbols b a       # a new stage, which needn't give a new order
+//     rule b -> a + 1
 import big
 import scan
 import ./rewriting { Rule, Stage }
 import ./terms { Monomial, Power, Term }
 
-pub data Problem { symbols: List<Text>, stages: List<Stage>, formula: List<Term> }
+pub data Problem {
+  symbols: List<Text>,  // in the last stage's order, which is the answer's
+  stages: List<Stage>,
+  formula: List<Term>,  // in the first stage's order
+}
 
 pub data Mistake { line: Int, column: Int, message: Text }
 
@@ -18,24 +22,28 @@ const digits = ascii_set_where(c => c.is_digit())
 const name_bytes = ascii_set_where(c => c.is_letter() or c.is_digit() or c == '_')
 
 pub fn parse(text: Str) -> Problem {
-  var symbols = Set<Text>(), stages = List<Stage>(), formula = List<Term>()
+  var symbols = Set<Text>(), order = Set<Text>()  // as in the first stage, and as in the latest
+  var stages = List<Stage>(), formula = List<Term>()
   for index, line in text.lines() {
     var scanner = scan.new(line, scan.Comments { line: "#" })
     if scanner.skip_to_token() is none { continue }
     {
       if symbols.is_empty() {
-        symbols = read_symbols(edit scanner)
-        stages.push(Stage { rules: [] })
+        if not scanner.eat_keyword("symbols", name_bytes) {
+          fail scanner.error("expected `symbols`")
+        }
+
+        symbols = read_symbols(edit scanner, _ => true)
+        order = symbols
+        stages.push(new_stage(symbols, order, order))
       } else if scanner.eat_keyword("rule", name_bytes) {
-        stages[stages.size - 1].rules.push(read_rule(edit scanner, symbols))
+        stages[stages.size - 1].rules.push(read_rule(edit scanner, order))
       } else if scanner.eat_keyword("formula", name_bytes) {
         formula.append(read_sum(edit scanner, symbols))
       } else if scanner.eat_keyword("then", name_bytes) {
-        if scanner.skip_to_token() is not none {
-          fail scanner.error("expected the end of the line")
-        }
-
-        stages.push(Stage { rules: [] })
+        next = read_order(edit scanner, order)
+        stages.push(new_stage(symbols, order, next))
+        order = next
       } else {
         fail scanner.error("expected `rule` or `formula`, or `then` for a new stage")
       }
@@ -48,15 +56,38 @@ pub fn parse(text: Str) -> Problem {
     fail Mistake { line: text.lines().size + 1, column: 1, message: "expected a `formula` line" }
   }
 
-  Problem { symbols: symbols.into_list(), stages, formula }
+  Problem { symbols: order.into_list(), stages, formula }
 }
 
-fn read_symbols(edit scanner: scan.Scanner) -> Set<Text> {
-  if not scanner.eat_keyword("symbols", name_bytes) { fail scanner.error("expected `symbols`") }
+fn new_stage(first: Set<Text>, previous: Set<Text>, order: Set<Text>) -> Stage {
+  Stage { rules: [], sources: positions(order, previous), places: positions(first, order) }
+}
+
+fn positions(names: Set<Text>, order: Set<Text>) -> List<Size> {
+  names.map(name => order.position(name) else panic("every stage has the same symbols"))
+}
+
+// Reads what follows `then`.
+fn read_order(edit scanner: scan.Scanner, previous: Set<Text>) -> Set<Text> {
+  if scanner.skip_to_token() is none { return previous }
+  if not scanner.eat_keyword("symbols", name_bytes) {
+    fail scanner.error("expected `symbols` or the end of the line")
+  }
+
+  order = read_symbols(edit scanner, name => previous.has(name))
+  for name in previous {
+    if not order.has(name) { fail scanner.error("`{name}` is missing from the new order") }
+  }
+
+  order
+}
+
+fn read_symbols(edit scanner: scan.Scanner, is_allowed: fn(Str) -> Bool) -> Set<Text> {
   var symbols = Set<Text>()
   while scanner.skip_to_token() is not none or symbols.is_empty() {
     start = scanner.offset()
     name = read_name(edit scanner)
+    if not is_allowed(name) { fail scanner.error_at(start, "`{name}` isn't in `symbols`") }
     if not symbols.add(name) { fail scanner.error_at(start, "`{name}` is listed twice") }
   }
 

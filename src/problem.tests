@@ -19,6 +19,8 @@ test "every part of the format is read" {
           Rule { pattern: [2, 0], replacement: [term(2, [1, 1]), term(-1, [0, 0])] },
           Rule { pattern: [0, 3], replacement: [] },
         ],
+        sources: [0, 1],
+        places: [0, 1],
       },
     ],
     formula: [term(-1, [1, 0]), term(3, [4, 2]), term(7, [0, 1]), term(5, [0, 0])],
@@ -73,4 +75,30 @@ test "a rule belongs to its own stage, and every formula to the first" {
   expect given.stages.map(stage => stage.rules)
     == [[], [Rule { pattern: [1], replacement: [] }], []]
   expect given.formula == [term(1, [1]), term(2, [0])]
+}
+
+test "a new order holds for the rules from there on, and never for a formula" {
+  given = parse("symbols a b c\nthen symbols c a b\nthen\nrule c -> a\nformula a b^2 c^3")
+  expect given.symbols == ["c", "a", "b"] and given.formula == [term(1, [1, 2, 3])]
+  expect given.stages[1] == Stage { rules: [], sources: [2, 0, 1], places: [1, 2, 0] }
+  expect given.stages[2] == Stage {
+    rules: [Rule { pattern: [1, 0, 0], replacement: [term(1, [0, 1, 0])] }],
+    sources: [0, 1, 2],
+    places: [1, 2, 0],
+  }
+}
+
+fn mistake_in_line_3(line: Str) -> Text { mistake_in("symbols a b\nformula a\n{line}") }
+
+test mistake_in_line_3 {
+  "then b a"              => "3:6: expected `symbols` or the end of the line"
+  "then rule a -> b"      => "3:6: expected `symbols` or the end of the line"
+  "then symbolsb a"       => "3:6: expected `symbols` or the end of the line"
+  "thensymbols b a"       => "3:1: expected `rule` or `formula`, or `then` for a new stage"
+  "then symbols"          => "3:13: expected a symbol"
+  "then symbols b, a"     => "3:15: expected a symbol"
+  "then symbols b"        => "3:15: `a` is missing from the new order"
+  "then symbols b a b"    => "3:18: `b` is listed twice"
+  "then symbols b a c"    => "3:18: `c` isn't in `symbols`"
+  "  then symbols b a# c" => "none"
 }

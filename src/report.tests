@@ -82,7 +82,8 @@ test "the onlooker's runs meet every kind of round" {
 // Each hop takes one tick, so round 1 is replaced at tick 9 and gets home at tick 10. Round 2 gets
 // home at tick 19. Worker 0 is busy until before that, or until after it.
 test "a replaced token's return is dated by its arrival, even if worker 0 is busy" {
-  powers = List.filled_by(1000, power => power).filter(power => rewriting.owner([power], 10) == 0)
+  powers =
+    List.filled_by(1000, power => power).filter(power => rewriting.owner([power], [0], 10) == 0)
   formula = powers.first_items(each(15, 30)).map(power => "a^{power}").join(" + ")
   given = problem.parse("symbols a\nformula {formula}")
   var run = Simulation(given, Conditions { workers: 10, timeout: 9 })

@@ -8,8 +8,13 @@ import ./terms { Monomial, Power, Term }
 pub data Rule { pattern: Monomial, replacement: List<Term> }
   where replacement.all(term => term.monomial.size == pattern.size and term.monomial < pattern)
 
-// One part of a calculation. Its formula is the answer of the stage before.
-pub data Stage { rules: List<Rule> }
+// One part of a calculation. Its formula is the answer of the stage before. Its rules and its terms
+// have their powers in its own order of the symbols, so that `<` means "simpler" in every stage.
+pub data Stage {
+  rules: List<Rule>,
+  sources: List<Size>,  // where each of its symbols stood in the stage before
+  places: List<Size>,   // where each of the first stage's symbols stands in this one
+}
 
 pub type PowerTooLarge {}
 
@@ -75,14 +80,15 @@ fn substitute(monomial: Monomial, removed: Monomial, added: Monomial) -> Monomia
   powers
 }
 
-// Like terms have the same owner, so they meet there and combine.
-pub fn owner(monomial: Monomial, workers: Int) -> Int {
+// Like terms have the same owner, so they meet there and combine. `places` is the stage's, which
+// makes the owner the same in every order of the symbols.
+pub fn owner(monomial: Monomial, places: [Size], workers: Int) -> Int {
   require workers >= 1
   claim 0 <= result < workers
 
   var hash: u64 = 0
-  for power in monomial {
-    hash = splitmix.mix(hash +% splitmix.increment +% u64(power))
+  for place in places {
+    hash = splitmix.mix(hash +% splitmix.increment +% u64(monomial[place]))
   }
 
   Int(hash % u64(workers))

@@ -28,7 +28,7 @@ test "a power that outgrows 63 bits is a failure" {
 test "terms are spread over all the workers" {
   var shares = List.filled(4, 0)
   for a in 0..20 {
-    for b in 0..20 { shares[owner([a, b], 4)] += 1 }
+    for b in 0..20 { shares[owner([a, b], [0, 1], 4)] += 1 }
   }
 
   expect shares.all(share => 70 <= share <= 130)

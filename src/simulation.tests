@@ -139,7 +139,8 @@ test "terms that pile up for a worker that's down all arrive in the end" (seed: 
 const busy_worker_1 = "symbols a\nformula {busy_terms()}"
 
 fn busy_terms() -> Text {
-  powers = List.filled_by(100, power => power).filter(power => rewriting.owner([power], 2) == 1)
+  powers =
+    List.filled_by(100, power => power).filter(power => rewriting.owner([power], [0], 2) == 1)
   powers.first_items(10).map(power => "a^{power}").join(" + ")
 }
 

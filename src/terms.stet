@@ -11,6 +11,11 @@ pub type Monomial = List<Power>
 
 pub data Term { coefficient: big.Integer, monomial: Monomial }
 
+// The same term, for another order of the symbols. `sources` is where each of them stands now.
+pub fn Term.reordered(self, sources: [Size]) -> Term {
+  Term { coefficient: @coefficient, monomial: sources.map(source => @monomial[source]) }
+}
+
 pub spec fn Term.coefficient_of(self, monomial: Monomial) -> Int {
   if @monomial == monomial { @coefficient.value() } else { 0 }
 }

@@ -104,7 +104,7 @@ fn Worker.is_token_home(self) -> Bool {
 }
 
 // Returns the receipt for a term or a token. A repeat gets one too, since the first may be lost.
-pub fn Worker.receive(edit self, take packet: Packet) -> Packet? {
+pub fn Worker.receive(edit self, take packet: Packet, stages: [Stage]) -> Packet? {
   require packet.from < @ring_size()
   claim is_step(old self, self, old packet)
   claim every goal: Goal { keeps_worth(old self, self, old packet, goal) }
@@ -128,7 +128,7 @@ pub fn Worker.receive(edit self, take packet: Packet) -> Packet? {
     :term(number, term, sender_stage) => {
       if @inbox.accept(sender, number) {
         // A new term is of its sender's stage, since an earlier stage's have all arrived before.
-        @catch_up(sender_stage)
+        @catch_up(sender_stage, stages)
         @pending.add(term)
         @station.note_term()
       }
@@ -137,7 +137,7 @@ pub fn Worker.receive(edit self, take packet: Packet) -> Packet? {
     }
     :token(token) => {
       round = token.round
-      @catch_up(token.stage)
+      @catch_up(token.stage, stages)
       @station.hold(token)
       return Packet { from: @id, to: sender, body: :token_receipt(round) }
     }
@@ -150,10 +150,11 @@ pub fn Worker.receive(edit self, take packet: Packet) -> Packet? {
 
 // Begins a stage, unless it already has. The terms that it had settled are its share of that
 // stage's formula.
-fn Worker.catch_up(edit self, stage: Size) {
+fn Worker.catch_up(edit self, stage: Size, stages: [Stage]) {
   if stage <= @stage { return }
   @stage = stage
-  @pending = replace(edit @settled, Polynomial())
+  for term in @settled.terms() { @pending.add(term.reordered(stages[stage].sources)) }
+  @settled = Polynomial()
 }
 
 // Returns the packet that it sends, if any.
@@ -198,10 +199,10 @@ pub fn Worker.work(edit self, stage: Stage) {
     return
   }
 
-  @hand_out(parts)
+  @hand_out(parts, stage.places)
 }
 
-fn Worker.hand_out(edit self, take parts: List<Term>) {
+fn Worker.hand_out(edit self, take parts: List<Term>, places: [Size]) {
   // Each part is kept or posted exactly once. With no rules, a worth is just a coefficient.
   claim every goal: Goal {
     @pending.worth(goal) + @outbox.posted_worth(goal)
@@ -209,7 +210,7 @@ fn Worker.hand_out(edit self, take parts: List<Term>) {
   }
 
   for part in take parts {
-    owner = rewriting.owner(part.monomial, @ring_size())
+    owner = rewriting.owner(part.monomial, places, @ring_size())
     if owner == @id { @pending.add(part) } else { @outbox.post(owner, part) }
   }
 }
@@ -227,7 +228,7 @@ pub fn Worker.pass_token(edit self, stages: [Stage], now: Int) {
 
   next = leader.judge(token, now, is_last_stage: @stage + 1 == stages.size)
   round = leader.round()
-  if next is :stage { @catch_up(@stage + 1) }
+  if next is :stage { @catch_up(@stage + 1, stages) }
   if next is not :nothing {
     start_round(edit @station, round, @stage, @inbox.from.size, now)
   }

@@ -8,7 +8,7 @@ fn worker_with(id: Size, workers: Size, share: [Term]) -> Worker {
   Worker(id, workers, sum, timeout: 100)
 }
 
-fn stage_with(take rules: List<Rule>) -> Stage { Stage { rules } }
+fn stage_with(take rules: List<Rule>) -> Stage { Stage { rules, sources: [0], places: [0] } }
 
 fn stages(count: Size) -> List<Stage> { List.filled(count, stage_with([])) }
 
@@ -22,13 +22,13 @@ test "a repeated term gets another receipt, and changes nothing else" {
   var worker = worker_with(1, 2, [])
   packet = Packet { from: 0, to: 1, body: :term(0, term(5, [1]), 0) }
   for _ in 0..3 {
-    expect worker.receive(packet) == Packet { from: 1, to: 0, body: :term_receipt(0) }
+    expect worker.receive(packet, stages(1)) == Packet { from: 1, to: 0, body: :term_receipt(0) }
   }
 
   expect worker.pending.terms() == [term(5, [1])] and worker.inbox.received == 1
 
   worker.work(stage_with([]))
-  _ = worker.receive(packet)
+  _ = worker.receive(packet, stages(1))
   expect worker.is_idle() and worker.settled.terms() == [term(5, [1])]
 }
 
@@ -38,11 +38,11 @@ test "each part of a rewritten term goes to its owner" {
   worker.work(stage_with([Rule { pattern: [9], replacement: parts }]))
   while worker.next_packet() is some(packet) {
     :term(_, part, _) = packet.body else panic("worker 1 has no token")
-    expect packet.to == rewriting.owner(part.monomial, 3) and packet.to != 1
+    expect packet.to == rewriting.owner(part.monomial, [0], 3) and packet.to != 1
     sent.push(part)
   }
 
-  expect worker.pending.terms().all(part => rewriting.owner(part.monomial, 3) == 1)
+  expect worker.pending.terms().all(part => rewriting.owner(part.monomial, [0], 3) == 1)
   expect (sent + worker.pending.terms()).sorted_by(part => part.monomial[0]) == parts
   expect worker.outbox.sent == sent.size
 }
@@ -56,7 +56,7 @@ test "a worker that can't rewrite a term stays active" {
 
 test "an active worker keeps the token until it's idle" {
   var worker = worker_with(1, 2, [term(1, [1])])
-  _ = worker.receive(token_packet(Token { round: 1, since: 0, unvisited: 2 }))
+  _ = worker.receive(token_packet(Token { round: 1, since: 0, unvisited: 2 }), stages(1))
   worker.pass_token(stages(1), 0)
   expect worker.next_packet() is none
 
@@ -70,7 +70,7 @@ test "the leader starts a round that looks back to the last one that came home" 
   var worker = worker_with(0, 3, [])
   expect worker.next_packet() == token_packet(Token { round: 1, since: 0, unvisited: 3 })
 
-  _ = worker.receive(token_packet(Token { round: 1, since: 0, unvisited: 1, sent: 1 }))
+  _ = worker.receive(token_packet(Token { round: 1, since: 0, unvisited: 1, sent: 1 }), stages(1))
   worker.pass_token(stages(1), 9)
   expect worker.next_packet(9) == token_packet(Token { round: 2, since: 1, unvisited: 3 })
 
@@ -80,7 +80,7 @@ test "the leader starts a round that looks back to the last one that came home" 
 
 test "a busy leader doesn't replace the token in its hand, unless a crash loses it" {
   var worker = worker_with(0, 1, [term(1, [1])])
-  _ = worker.receive(worker.next_packet() else panic("round 1 has started"))
+  _ = worker.receive(worker.next_packet() else panic("round 1 has started"), stages(1))
   worker.check_timeout(500)
   expect worker.leader?.round() == 1
 
@@ -100,7 +100,7 @@ test "a leader that holds its token behind a full link waits only to resend" {
   while worker.next_packet() is not none {}
   expect worker.next_duty(5000) == 100  // Its token is overdue then.
 
-  _ = worker.receive(token_packet(Token { round: 1, since: 0, unvisited: 1 }))
+  _ = worker.receive(token_packet(Token { round: 1, since: 0, unvisited: 1 }), stages(1))
   expect not worker.is_idle() and worker.next_duty(5000) == 1000
 }
 
@@ -113,7 +113,7 @@ fn settled_worker(id: Size) -> Worker {
 
 test "the leader begins the next stage as it ends one, and sends its token at once" {
   var worker = settled_worker(0)
-  _ = worker.receive(token_packet(Token { round: 1, since: 0, unvisited: 1 }))
+  _ = worker.receive(token_packet(Token { round: 1, since: 0, unvisited: 1 }), stages(2))
   worker.pass_token(stages(2), 9)
   expect worker.stage == 1 and not worker.has_announced()
   expect worker.pending.terms() == [term(3, [1])] and worker.settled.is_empty()
@@ -123,23 +123,26 @@ test "the leader begins the next stage as it ends one, and sends its token at on
 test "a token begins its stage once, and that neither counts a term nor wakes the worker" {
   var worker = settled_worker(1)
   packet = token_packet(Token { round: 2, since: 1, unvisited: 2, stage: 1 })
-  _ = worker.receive(packet)
+  _ = worker.receive(packet, stages(2))
   expect worker.stage == 1 and worker.pending.terms() == [term(3, [1])]
   expect worker.inbox.received == 0 and worker.station.woken_after is none
 
   worker.work(stage_with([]))
-  _ = worker.receive(each(packet, token_packet(Token { round: 1, since: 0, unvisited: 2 })))
+  _ = worker.receive(
+    each(packet, token_packet(Token { round: 1, since: 0, unvisited: 2 })),
+    stages(2),
+  )
   expect worker.stage == 1 and worker.is_idle() and worker.settled.terms() == [term(3, [1])]
 }
 
 test "a new term begins its stage, and one that's resent from the stage before doesn't" {
   var worker = settled_worker(1)
-  _ = worker.receive(Packet { from: 0, to: 1, body: :term(0, term(4, [1]), 0) })
+  _ = worker.receive(Packet { from: 0, to: 1, body: :term(0, term(4, [1]), 0) }, stages(2))
   worker.work(stage_with([]))
 
-  _ = worker.receive(Packet { from: 0, to: 1, body: :term(0, term(4, [1]), 1) })
+  _ = worker.receive(Packet { from: 0, to: 1, body: :term(0, term(4, [1]), 1) }, stages(2))
   expect worker.stage == 0 and worker.is_idle()
 
-  _ = worker.receive(Packet { from: 0, to: 1, body: :term(1, term(10, [1]), 1) })
+  _ = worker.receive(Packet { from: 0, to: 1, body: :term(1, term(10, [1]), 1) }, stages(2))
   expect worker.stage == 1 and worker.pending.terms() == [term(17, [1])]
 }
