@@ -1,5 +1,6 @@
 import random
 import ./model
+import ./problem { Problem }
 
 type Workers = Int where 1 <= it <= 4
 
@@ -26,21 +27,19 @@ fn Cluster.take_random_step(edit self, edit rng: random.Rng, now: Int) {
   }
 }
 
-test "in any order of events, the announcement comes, and only with the right answer" (
-  seed: u64,
-  size: Workers,
-) {
-  var rng = random.new(seed)
-  given = model.random_problem(edit rng)
+fn check_random_order(edit rng: random.Rng, given: Problem, expected: [Term], size: Workers) {
   var cluster = Cluster(given.stages, given.formula, size, timeout: 20), now = 0
   while cluster.leader().announcement is none {
+    stage = cluster.workers[0].stage
+    was_over = not cluster.has_work_left() and cluster.workers.all(member => member.stage == stage)
     cluster.take_random_step(edit rng, now)
+    expect was_over or cluster.workers.all(member => member.stage <= stage)
     now += 1
     expect now < 1_000_000
   }
 
   expect not cluster.has_work_left()
-  expect cluster.settled() == model.answer(given)
+  expect cluster.settled() == expected
 
   // The packets that are still on the wire are only repeats.
   for later in now..now + 200 {
@@ -48,5 +47,20 @@ test "in any order of events, the announcement comes, and only with the right an
     expect not cluster.has_work_left()
   }
 
-  expect cluster.settled() == model.answer(given)
+  expect cluster.settled() == expected
+}
+
+test "in any order of events, the announcement comes, and only with the right answer" (
+  seed: u64,
+  size: Workers,
+) {
+  var rng = random.new(seed)
+  given = model.random_problem(edit rng)
+  check_random_order(edit rng, given, model.answer(given), size)
+}
+
+test "in any order of events, each stage waits for the one before" (seed: u64, size: Workers) {
+  var rng = random.new(seed)
+  calculation = model.random_calculation(edit rng)
+  check_random_order(edit rng, calculation.given, calculation.answer, size)
 }

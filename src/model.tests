@@ -57,3 +57,48 @@ pub fn answer(given: Problem) -> List<Term> {
   found.sort_with((a, b) => a.monomial > b.monomial)
   found
 }
+
+pub data Calculation { given: Problem, answer: List<Term> }
+
+// A problem of several stages. Its answer comes from running each stage alone, as a problem of its
+// own, and retyping the result as the next one's formula.
+pub fn random_calculation(edit rng: random.Rng) -> Calculation {
+  var symbols: List<Text> = ["a", "b", "c"], found = random_terms(edit rng, 3)
+  var text = "symbols a b c\nformula {sum_text(found, symbols)}\n"
+  for stage in 0..rng.between(2, 4) {
+    formula = sum_text(found, symbols)
+    if stage > 0 and rng.below(3) == 0 {
+      text.add("then\n")
+    } else if stage > 0 {
+      rng.shuffle(edit symbols)
+      text.add("then symbols {symbols.join(" ")}\n")
+    }
+
+    rules = List.filled_by(rng.between(0, 4), _ => random_rule_line(edit rng, symbols)).join("")
+    text.add(rules)
+    found = answer(problem.parse("symbols {symbols.join(" ")}\n{rules}formula {formula}"))
+  }
+
+  Calculation { given: problem.parse(text), answer: found }
+}
+
+// It has no like parts and raises no term's degree, or the model's work could explode from one
+// stage to the next.
+fn random_rule_line(edit rng: random.Rng, symbols: [Text]) -> Text {
+  most = rng.between(1, 2)
+  pattern = random_monomial(edit rng, most)
+  var parts = random_terms(edit rng, 1).sorted_by(part => part.monomial)
+  parts.dedup_by(part => part.monomial)
+  parts.retain(part => part.monomial < pattern and part.monomial.sum() <= pattern.sum())
+  if parts.is_empty() { return "" }
+  "rule {factors_text(pattern, symbols)} -> {sum_text(parts, symbols)}\n"
+}
+
+fn sum_text(sum: [Term], symbols: [Text]) -> Text {
+  parts = sum.map(part => " + {part.coefficient} {factors_text(part.monomial, symbols)}")
+  "0{parts.join("")}".replace("+ -", "- ")
+}
+
+fn factors_text(monomial: Monomial, symbols: [Text]) -> Text {
+  List.filled_by(symbols.size, at => "{symbols[at]}^{monomial[at]}").join(" ")
+}

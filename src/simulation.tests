@@ -45,6 +45,36 @@ test "under any faults, a run ends with the model's answer" (
   }
 }
 
+test "under any faults, stages give the answer of running each alone, and no term changes owner" (
+  seed: u64,
+  workers: FewWorkers,
+  loss: LossPercent,
+  duplicates: Percent,
+  max_delay: ShortDelay,
+  timeout: ShortTimeout?,
+  down: [(u8, u8, u8); 2],
+) {
+  var rng = random.new(seed)
+  model.Calculation { given, answer } = model.random_calculation(edit rng)
+  outages = down.map(((worker, from, ticks)) => {
+    Outage { worker: worker % workers, from, until: Int(from) + ticks + 1 }
+  })
+
+  conditions = Conditions { workers, seed, loss, duplicates, max_delay, outages, timeout }
+  var simulation = Simulation(given, conditions)
+  simulation.run(max_ticks: 1_000_000 * given.stages.size)
+  expect simulation.cluster.leader().announcement is not none
+  expect simulation.cluster.settled() == answer
+
+  names: List<Text> = ["a", "b", "c"]
+  for member in simulation.cluster.workers {
+    for part in member.settled.terms() {
+      powers = names.map(name => part.monomial[given.symbols.find(name) else panic("it's listed")])
+      expect rewriting.owner(powers, [0, 1, 2], workers) == member.id
+    }
+  }
+}
+
 // Outages are measured in delays, since a packet that's resent throughout one is real work.
 test "however long its waits are, a run ends with the model's answer" (
   seed: u64,
