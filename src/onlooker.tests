@@ -9,14 +9,33 @@ data Visit { sent: Int = 0, received: Int = 0 }
 // `since` is the last round that had come home when this one began.
 data Lap {
   since: Int,
+  stage: Int = 0,
   from: Int,
   until: Int? = none,
   is_timed_out: Bool = false,
   places: List<Text> = [],  // where its token was at each tick, up to the one that's described
 }
 
+// What had happened before a stage began.
+data Start {
+  rounds: Int,
+  sent: List<List<Size>>,  // by sender and receiver
+  received: List<Int>,
+}
+
+fn start_after(rounds: Int, run: Simulation) -> Start {
+  Start {
+    rounds,
+    sent: run.cluster.workers.map(member => member.outbox.sent_to),
+    received: run.cluster.workers.map(member => member.inbox.received),
+  }
+}
+
 type Onlooker {
   conditions: Conditions,
+  stages: Int,
+  starts: List<Start>,
+  told: List<Int>,  // the latest stage that each worker has heard of
   patience: Int,
   visits: Map<(Int, Int), Visit>,  // by worker and round, where round 0 is the start
   laps: List<Lap> = [Lap { since: 0, from: 0 }],
@@ -29,6 +48,9 @@ pub fn watch(edit run: Simulation, conditions: Conditions) -> List<Text> {
   slowest_lap = conditions.workers * Int(conditions.max_delay)
   var onlooker = Onlooker {
     conditions,
+    stages: run.cluster.stages.size,
+    starts: [start_after(0, run)],
+    told: List.filled(conditions.workers, 0),
     patience: if conditions.timeout is some(ticks) { Int(ticks) } else { 4 * slowest_lap },
     visits: Map.of(run.cluster.workers, member => ((Int(member.id), 0), Visit {})),
   }
@@ -49,7 +71,13 @@ fn Onlooker.watch_tick(edit self, edit run: Simulation) {
   head = run.cluster.workers[0].station
   homeward = homeward_tokens(run)
   receipts = homeward_receipts(run, round)
+  stage = @starts.size - 1
+  news = news_of_stage(run, @starts[stage])
   run.tick()
+  for (id, worker) in news {
+    if not run.cluster.wire.has(id) and not @is_down(worker, tick) { @told[worker] = stage }
+  }
+
   if not @is_down(0, tick) {
     var newest = head.held?.round else head.last_round
     for (id, arrived) in homeward {
@@ -62,7 +90,7 @@ fn Onlooker.watch_tick(edit self, edit run: Simulation) {
   for worker, member in run.cluster.workers {
     passed = Int(member.station.last_round)
     if @visits.has((worker, passed)) { continue }
-    expect member.is_idle() and not @is_down(worker, tick)
+    expect (member.is_idle() or member.stage > stage) and not @is_down(worker, tick)
     @visits[(worker, passed)] = Visit { sent: member.outbox.sent, received: member.inbox.received }
 
     if passed == round { @dropped_by = none }
@@ -71,7 +99,12 @@ fn Onlooker.watch_tick(edit self, edit run: Simulation) {
   is_overdue = tick >= @laps[round - 1].from + @patience
   if @visits.has((0, round)) {
     @laps[round - 1].until = tick
-    if @doubts(round).is_empty() { return }
+    if @doubts(round).is_empty() {
+      if @starts.size == @stages { return }
+      @starts.push(start_after(round, run))
+      @told[0] += 1
+    }
+
     @start_lap(tick)
   } else if is_overdue and not @is_down(0, tick) and holder(run, round) != 0 {
     @laps[round - 1].until = tick
@@ -88,6 +121,7 @@ fn Onlooker.watch_tick(edit self, edit run: Simulation) {
     @start_lap(tick)
   }
 
+  expect run.cluster.workers.all(member => member.stage == @told[member.id])
   place = @place(run, @laps.size, tick)
   @laps[@laps.size - 1].places.push(place)
 }
@@ -95,12 +129,23 @@ fn Onlooker.watch_tick(edit self, edit run: Simulation) {
 fn Onlooker.start_lap(edit self, tick: Int) {
   var since = @laps.size
   while not @visits.has((0, since)) { since -= 1 }
-  @laps.push(Lap { since, from: tick })
+  @laps.push(Lap { since, stage: @starts.size - 1, from: tick })
   @dropped_by = none
 }
 
 fn Onlooker.is_down(self, worker: Int, tick: Int) -> Bool {
   @conditions.outages.any(outage => outage.worker == worker and outage.from <= tick < outage.until)
+}
+
+// The id and the receiver of each token and term on the wire that was first sent in this stage.
+fn news_of_stage(run: Simulation, start: Start) -> List<(Size, Size)> {
+  run.cluster.wire.filter_map((id, packet) => {
+    match packet.body {
+      :token(token) if token.round > start.rounds => (id, packet.to)
+      :term(number, _, _) if number >= start.sent[packet.from][packet.to] => (id, packet.to)
+      else => none
+    }
+  })
 }
 
 // The id and the round of each token that's on the wire to worker 0. Those that arrive in the same
@@ -158,13 +203,15 @@ fn Onlooker.place(self, run: Simulation, round: Int, tick: Int, had_copy: Bool =
 fn Onlooker.everyone(self) -> List<Int> { List.filled_by(@conditions.workers, worker => worker) }
 
 fn Onlooker.sent(self, round: Int) -> Int {
-  @everyone().sum(worker => @visits[(worker, round)].sent)
+  start = @starts[@laps[round - 1].stage]
+  @everyone().sum(worker => @visits[(worker, round)].sent - start.sent[worker].sum())
 }
 
 fn Onlooker.doubts(self, round: Int) -> List<Text> {
   since = @laps[round - 1].since
   sent = @sent(round)
-  received = @everyone().sum(worker => @visits[(worker, round)].received)
+  start = @starts[@laps[round - 1].stage]
+  received = @everyone().sum(worker => @visits[(worker, round)].received - start.received[worker])
   woken = @everyone()
     .filter(worker => @visits[(worker, round)].received > @visits[(worker, since)].received)
     .map(worker => "{worker}")
@@ -211,7 +258,9 @@ fn Onlooker.outcome(self, round: Int) -> Text {
     looks = if is_stamped and @doubts(round).is_empty() { " looking conclusive," } else { "" }
     "timed out: the token {place}; it came back at tick {home}{looks} and was ignored"
   } else if @doubts(round).is_empty() {
-    "finished: {@sent(round).with_noun("term", "terms")} sent and received, and nobody was woken"
+    stage = if @stages > 1 { " stage {@laps[round - 1].stage + 1} of {@stages}" } else { "" }
+    counted = @sent(round).with_noun("term", "terms")
+    "finished{stage}: {counted} sent and received, and nobody was woken"
   } else {
     "inconclusive: {@doubts(round).join("; ")}"
   }

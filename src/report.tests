@@ -35,6 +35,10 @@ fn checked_rounds(seed: u64) -> List<Text> {
     problem.parse("symbols a b c\nrule a -> b - c\nformula a^5 + a^4 + a^3 + a^2")
   }
 
+  checked_run(given, conditions, edit rng)
+}
+
+fn checked_run(given: problem.Problem, conditions: Conditions, edit rng: random.Rng) -> List<Text> {
   var run = Simulation(given, conditions)
   seen = onlooker.watch(edit run, conditions)
   report = describe(run, given.symbols)
@@ -47,6 +51,11 @@ fn checked_rounds(seed: u64) -> List<Text> {
   pause = rng.below(run.now)
   unwatched.run(max_ticks: pause)
   expect unwatched.now == pause
+  stopped = describe(unwatched, given.symbols)
+  stages = given.stages.size
+  stage = if stages > 1 { ", in stage {stopped.count("finished") + 1} of {stages}" } else { "" }
+  expect stopped.contains("the run was stopped first{stage}\n\nNetwork: ")
+
   unwatched.run()
   expect describe(unwatched, given.symbols) == report and unwatched.now == run.now
   seen
@@ -54,29 +63,72 @@ fn checked_rounds(seed: u64) -> List<Text> {
 
 test "every round is reported as an onlooker saw it" (seed: u64) { _ = checked_rounds(seed) }
 
+const kinds: List<Text> = [
+  "sent but",
+  "was woken since",
+  "were woken since the start",
+  "were woken since round",
+  "was held by",
+  "was lost when",
+  "was waiting for worker 0",
+  "was waiting for worker 1",
+  "was on its way",
+  "ticks held by",
+  "ticks waiting for",
+  "ticks on its way",
+  "went down, after",
+  "came back",
+  "looking conclusive",
+]
+
 // It takes this many runs to meet the rare cases, such as a copy of a token that outlives a crash.
 test "the onlooker's runs meet every kind of round" {
   set_time_limit(120s)
   var lines = List<Text>()
   for seed in 0..10_000 { lines.append(checked_rounds(u64(seed))) }
-  kinds: List<Str> = [
-    "sent but",
-    "was woken since",
-    "were woken since the start",
-    "were woken since round",
-    "was held by",
-    "was lost when",
-    "was waiting for worker 0",
-    "was waiting for worker 1",
-    "was on its way",
-    "ticks held by",
-    "ticks waiting for",
-    "ticks on its way",
-    "went down, after",
-    "came back",
-    "looking conclusive",
-  ]
   expect kinds.filter(kind => lines.count(line => line.contains(kind)) < 100) == []
+}
+
+const there_and_back = """
+  symbols a b c
+  formula a^2 + c^5 + c^4 + c^3
+  rule a -> b - c
+  then symbols c a b
+  rule c -> b - a
+  """
+
+// Has the outages start from just before the first stage would end without them.
+fn postpone_outages(edit conditions: Conditions, given: problem.Problem) {
+  var run = Simulation(given, Conditions { ..conditions, outages: [] })
+  while run.cluster.workers[0].stage == 0 { run.tick() }
+
+  ticks = max(run.now - 5, 0)
+  for edit outage in conditions.outages {
+    outage.from += ticks
+    outage.until += ticks
+  }
+}
+
+test "every kind of round is met in a later stage, and reported as an onlooker saw it" {
+  set_time_limit(120s)
+  var lines = List<Text>()
+  for seed in 0..5000 {
+    var rng = random.new(u64(seed))
+    var conditions = random_conditions(edit rng, u64(seed))
+    given = if rng.below(2) == 0 {
+      model.random_calculation(edit rng).given
+    } else {
+      problem.parse(there_and_back)
+    }
+
+    postpone_outages(edit conditions, given)
+    seen = checked_run(given, conditions, edit rng)
+    first_end = seen.find_where(line => line.contains("finished")) else panic("the run ended")
+    lines.extend(seen[first_end + 1..])
+  }
+
+  rare = kinds.filter(kind => lines.count(line => line.contains(kind)) < 100)
+  expect rare == ["were woken since the start"]
 }
 
 // Each hop takes one tick, so round 1 is replaced at tick 9 and gets home at tick 10. Round 2 gets
