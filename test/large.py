@@ -21,13 +21,13 @@ def expansion(power):
     return expected
 
 
-def check(power, options):
-    problem = f"symbols a b c d e\nrule a -> b - 2 c + 3 d - e\nformula a^{power}\n"
+def check(power, options, later_stages="", expected=None):
+    problem = f"symbols a b c d e\nrule a -> b - 2 c + 3 d - e\nformula a^{power}\n{later_stages}"
     command = [os.environ["PROGRAM"], *options.split()]
     run = subprocess.run(command, input=problem, capture_output=True, text=True, timeout=50)
     assert run.returncode == 0, (options, run.stderr)
     rows = [line.split(None, 1) for line in run.stdout.splitlines() if line.startswith(" ")]
-    expected = expansion(power)
+    expected = expected or expansion(power)
     assert len(rows) == len(expected), options
     assert {monomial: int(number) for number, monomial in rows} == expected, options
 
@@ -44,3 +44,12 @@ check(30, "--delay 4294967295 --timeout 1")
 
 check(20, "--workers 1000 --loss 20 --duplicates 100")
 check(5, "--workers 8 --loss 99")
+
+# Solving the rule for e undoes the expansion, so all but one of the terms have to cancel.
+UNDO = "then symbols e d c b a\nrule e -> b - 2 c + 3 d - a\n"
+check(25, "--workers 16 --loss 20 --duplicates 20", UNDO, {"a^25": 1})
+check(15, "--delay 1000 --loss 50", UNDO, {"a^15": 1})
+check(10, "--workers 1000 --loss 20 --duplicates 100", UNDO, {"a^10": 1})
+
+# There may be any number of stages.
+check(2, "--loss 20 --duplicates 20", "then symbols c a e b d\nthen symbols a b c d e\n" * 50_000)
