@@ -46,6 +46,11 @@ pub spec fn replaced(powers: [Int], removed: Monomial, added: Monomial) -> [Int]
   range_list(0, powers.size).map(symbol => powers[symbol] - removed[symbol] + added[symbol])
 }
 
+// The same powers in a new order, whose symbols stood at `sources` in the old one.
+pub spec fn reordered(powers: Monomial, sources: [Size]) -> [Int] {
+  sources.map(source => if source < powers.size { Int(powers[source]) } else { 0 })
+}
+
 pub spec fn is_rewritten(rule: Rule, term: Term, parts: [Term]) -> Bool {
   rule.pattern.size == term.monomial.size
     and parts.size == rule.replacement.size

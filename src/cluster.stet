@@ -19,8 +19,19 @@ pub type Cluster {
   next_id: PacketId = 0,
 }
   claim safety.is_safe(@workers)
-  claim @workers[0].stage < @stages.size
   claim every _, packet in @wire { safety.is_genuine(packet, @workers) }
+
+  // Completion is announced only in the last stage.
+  claim @workers[0].stage < @stages.size
+  claim if @workers[0].has_announced() { @workers[0].stage + 1 == @stages.size }
+
+  // No worker begins a stage while any is still active in the one before, or a term of it has yet
+  // to be taken in.
+  claim safety.earlier_stages_are_over(@workers)
+  claim every method {
+    @workers[0].stage == (old @workers)[0].stage
+      or (@workers[0].stage == (old @workers)[0].stage + 1 and safety.is_finished(old @workers))
+  }
 
   // No part of the formula is ever lost or doubled.
   claim every goal: Goal {
@@ -93,6 +104,11 @@ pub fn Cluster.act(edit self, at: Size, action: Action, now: Int) -> PacketId? {
 
 // Returns the receipt that the receiver puts on the wire, if any.
 pub fn Cluster.deliver(edit self, id: PacketId) -> PacketId? {
+  // Nothing that's left over from an earlier stage changes its receiver.
+  claim if (old @wire).get(id) is some(leftover) and safety.is_left_over(leftover, old @workers) {
+    steps.is_unmoved((old @workers)[leftover.to], @workers[leftover.to])
+  }
+
   packet = @wire.swap_remove(id) else panic("the packet is on the wire")
   at = packet.to
   spec before = @workers
@@ -108,6 +124,11 @@ proof fn step_keeps_claims(before: [Worker], at: Int, member: Worker, incoming: 
 
   spec after = before.with_item_at(at, member)
   claim safety.is_safe(after)
+  claim after[0].stage == before[0].stage
+    or (incoming is none
+      and at == 0
+      and steps.ends_stage(before[0], member)
+      and safety.is_finished(before))
   claim every packet: Packet {
     if safety.is_genuine(packet, before) or steps.may_send(member, packet) {
       safety.is_genuine(packet, after)
@@ -122,6 +143,7 @@ proof fn step_keeps_claims(before: [Worker], at: Int, member: Worker, incoming: 
     ledger.step_keeps_worth(before, at, member, incoming, goal)
   }
 
+  safety.stage_waits(before, at, member, incoming)
   safety.step_is_safe(before, at, member, incoming)
 }
 

@@ -1,13 +1,19 @@
-// Why completion is never announced too early: Safra's invariant, and the lemmas that carry it over
+// Why no stage is ever announced too early: Safra's invariant, and the lemmas that carry it over
 // a step of any worker. None of this runs.
 import ./inbox
 import ./station { Token }
-import ./steps { balance, is_new, is_stamped, is_step, keeps_counts, keeps_numbering, may_send }
+import ./steps { balance, current_round, is_new, is_stamped, is_step, keeps_counts, may_send }
 import ./worker { Packet, Worker }
 
-// No worker is active, and every term that was ever sent has been taken in by its receiver.
+// Worker 0's stage is the current one. A worker that has yet to begin it still has work to do.
+spec fn is_done(member: Worker, head: Worker) -> Bool {
+  member.stage == head.stage and member.is_idle()
+}
+
+// Every worker is idle in the current stage, and every term that was ever sent has been taken in by
+// its receiver.
 pub spec fn is_finished(workers: [Worker]) -> Bool {
-  (every member in workers { member.is_idle() }) and every from, sender in workers {
+  (every member in workers { is_done(member, workers[0]) }) and every from, sender in workers {
     every to, receiver in workers {
       every number in 0..sender.outbox.sent_to[to] { receiver.inbox.from[from].has(number) }
     }
@@ -19,6 +25,7 @@ pub spec fn is_safe(workers: [Worker]) -> Bool {
   is_ring(workers)
     and links_agree(workers)
     and receipts_are_true(workers)
+    and earlier_stages_are_over(workers)
     and (every member in workers { member.station.last_round >= workers[0].station.last_round })
     and (every member in workers { has_sound_tokens(member, workers) })
     and if workers[0].has_announced() { is_quiet(workers) }
@@ -54,10 +61,20 @@ spec fn receipts_are_true(workers: [Worker]) -> Bool {
   }
 }
 
+// No worker is ahead of worker 0. One that's behind it is idle, and all that it sent has arrived.
+pub spec fn earlier_stages_are_over(workers: [Worker]) -> Bool {
+  is_ring(workers) and every at, member in workers {
+    member.stage == workers[0].stage
+      or (member.stage + 1 == workers[0].stage
+        and member.is_idle()
+        and has_all_arrived(at, workers))
+  }
+}
+
 spec fn total_balance(workers: [Worker]) -> Int { workers.sum(member => balance(member)) }
 
 spec fn is_quiet(workers: [Worker]) -> Bool {
-  (every member in workers { member.is_idle() }) and total_balance(workers) == 0
+  (every member in workers { is_done(member, workers[0]) }) and total_balance(workers) == 0
 }
 
 spec fn has_sound_tokens(member: Worker, workers: [Worker]) -> Bool {
@@ -69,7 +86,11 @@ spec fn has_sound_tokens(member: Worker, workers: [Worker]) -> Bool {
 // What's true of every packet on the wire, however old.
 pub spec fn is_genuine(packet: Packet, workers: [Worker]) -> Bool {
   is_ring(workers) and packet.from < workers.size and match packet.body {
-    :term(number, term, _) => workers[packet.from].outbox.has_sent(packet.to, number, term)
+    :term(number, term, sender_stage) => workers[packet.from].outbox.has_sent(
+      packet.to, number, term,
+    )
+      and (sender_stage == workers[0].stage
+        or workers[packet.to].inbox.from[packet.from].has(number))
     :token(token) => token.unvisited == packet.to + 1 and is_sound(token, workers)
     :term_receipt(number) =>
       packet.to < workers.size and workers[packet.from].inbox.from[packet.to].has(number)
@@ -77,14 +98,33 @@ pub spec fn is_genuine(packet: Packet, workers: [Worker]) -> Bool {
   }
 }
 
-// Safra's invariant. It holds of every copy of every token, since no token wipes a worker's mark.
+// A stage ends only when all its terms have arrived, so any of them that comes later is a repeat.
+pub spec fn is_left_over(packet: Packet, workers: [Worker]) -> Bool {
+  receiver = workers.get(packet.to) else return false
+  match packet.body {
+    :term(_, _, _) => not steps.is_new_term(receiver, packet)
+    :token(token) => token.stage < workers[0].stage
+    else => false
+  }
+}
+
+// Safra's invariant. It holds of every copy of every token of the current stage, since no token
+// wipes a worker's mark. One of an earlier stage has been overtaken at every worker, so none will
+// take it.
 spec fn is_sound(token: Token, workers: [Worker]) -> Bool {
-  token.unvisited <= workers.size
+  workers.size >= 1
+    and token.unvisited <= workers.size
+    and token.round <= current_round(workers[0])
+    and token.stage <= workers[0].stage
     and (every member in workers { member.station.last_round >= token.since })
     and (every at in token.unvisited..workers.size {
-      workers[at].station.last_round >= token.round
+      workers[at].station.last_round >= token.round and workers[at].stage >= token.stage
     })
-    and (is_up_to_date(token, workers) or is_bound_to_fail(token, workers))
+    and if token.stage < workers[0].stage {
+      token.round <= workers[0].station.last_round
+    } else {
+      is_up_to_date(token, workers) or is_bound_to_fail(token, workers)
+    }
 }
 
 // The workers that the token has visited are still just as it found them.
@@ -192,7 +232,9 @@ proof fn balances_count_transit(workers: [Worker]) {
 proof fn step_keeps_token_sound(token: Token, before: [Worker], at: Int, member: Worker) {
   require 0 <= at < before.size, keeps_counts(before[at], member)
   require total_balance(before.with_item_at(at, member)) >= 0
-  require is_sound(token, before)
+  require is_sound(token, before), current_round(member) >= current_round(before[at])
+  require before[at].stage <= member.stage <= before[0].stage
+    or (at == 0 and steps.ends_stage(before[0], member))
   claim is_sound(token, before.with_item_at(at, member))
 }
 
@@ -207,6 +249,22 @@ pub proof fn start_is_safe(workers: [Worker]) {
   claim is_safe(workers)
 }
 
+// A step either stays within the current stage, or is worker 0's as it leaves one that has
+// finished.
+pub proof fn stage_waits(before: [Worker], at: Int, member: Worker, incoming: Packet?) {
+  require is_safe(before), 0 <= at < before.size, steps.keeps_stage(before[at], member, incoming)
+  require if incoming is some(packet) { packet.to == at and is_genuine(packet, before) }
+  claim before[at].stage <= member.stage <= before[0].stage
+    or (incoming is none
+      and at == 0
+      and steps.ends_stage(before[0], member)
+      and is_finished(before))
+  claim if steps.is_new_term(before[at], incoming) { member.stage == before[0].stage }
+
+  balances_count_transit(before)
+  prove if steps.ends_stage(before[at], member) { is_quiet(before) }
+}
+
 pub proof fn step_is_safe(before: [Worker], at: Int, member: Worker, incoming: Packet?) {
   require is_safe(before), 0 <= at < before.size, is_step(before[at], member, incoming)
   require if incoming is some(packet) { packet.to == at and is_genuine(packet, before) }
@@ -218,6 +276,8 @@ pub proof fn step_is_safe(before: [Worker], at: Int, member: Worker, incoming: P
   }
 
   after = before.with_item_at(at, member)
+  stage_waits(before, at, member, incoming)
+  prove earlier_stages_are_over(after)
   balances_count_transit(after)
   prove every token: Token {
     if is_sound(token, before) { is_sound(token, after) }

@@ -7,6 +7,7 @@ import ./worker { Packet, Worker }
 
 pub spec fn is_new(member: Worker, id: Int, workers: Int) -> Bool {
   member.id == id
+    and member.stage == 0
     and member.ring_size() == workers
     and (every arrivals in member.inbox.from { arrivals.horizon() == 0 })
     and (every count in member.outbox.sent_to { count == 0 })
@@ -26,6 +27,7 @@ pub spec fn is_step(before: Worker, after: Worker, incoming: Packet?) -> Bool {
     and keeps_unconfirmed(before, after, incoming)
     and keeps_counts(before, after)
     and keeps_tokens(before, after, incoming)
+    and keeps_stage(before, after, incoming)
 }
 
 pub spec fn balance(member: Worker) -> Int { member.outbox.sent - member.inbox.received }
@@ -76,21 +78,85 @@ pub spec fn keeps_unconfirmed(before: Worker, after: Worker, incoming: Packet?) 
   }
 }
 
-// Only a new term wakes an idle worker, and that's noted. Only an active worker sends terms.
+// Within a stage, only a new term wakes an idle worker, and that's noted. Only an active worker
+// sends terms.
 pub spec fn keeps_counts(before: Worker, after: Worker) -> Bool {
   after.station.last_round >= before.station.last_round
     and if balance(after) < balance(before) {
       after.station.woken_after == before.station.last_round
     } else {
       after.station.woken_after == before.station.woken_after
-        and if before.is_idle() { after.is_idle() and balance(after) == balance(before) }
+        and if before.is_idle() {
+          (after.is_idle() or after.stage > before.stage) and balance(after) == balance(before)
+        }
     }
+}
+
+// It begins a stage only when it hears of one, or when it's the leader and ends the one before.
+pub spec fn keeps_stage(before: Worker, after: Worker, incoming: Packet?) -> Bool {
+  (after.stage == max(before.stage, stage_heard_of(before, incoming))
+      or (incoming is none and ends_stage(before, after)))
+    and if before.is_idle() and not is_new_term(before, incoming) {
+      after.outbox.sent_to == before.outbox.sent_to
+        and if after.stage == before.stage { after.is_idle() }
+    }
+}
+
+pub spec fn stage_heard_of(member: Worker, incoming: Packet?) -> Int {
+  packet = incoming else return 0
+  match packet.body {
+    :token(token) => token.stage
+    :term(_, _, sender_stage) if is_new_term(member, incoming) => sender_stage
+    else => 0
+  }
+}
+
+pub spec fn is_new_term(member: Worker, incoming: Packet?) -> Bool {
+  packet = incoming else return false
+  arrivals = member.inbox.from.get(packet.from) else return false
+  packet.body is :term(number, _, _) and not arrivals.has(number)
+}
+
+// The leader finds no doubt in the current round's token, or in its own counts.
+pub spec fn ends_stage(before: Worker, after: Worker) -> Bool {
+  before.id == 0
+    and before.is_idle()
+    and before.station.held is some(held)
+    and held.round == current_round(before)
+    and held.sent - held.received + balance(before) == 0
+    and held.woken.is_empty()
+    and not before.station.was_woken_since(held.since)
+    and after.station.last_round == held.round
+    and after.stage == before.stage + 1
+    and not after.has_announced()
+}
+
+// It goes no further than the last stage, and announces completion only there.
+pub spec fn keeps_to(stages: Int, before: Worker, after: Worker) -> Bool {
+  after.stage < stages
+    and if after.has_announced() and not before.has_announced() { after.stage + 1 == stages }
+}
+
+pub spec fn current_round(head: Worker) -> Int {
+  if head.leader is some(leader) { leader.earlier.size + 1 } else { 0 }
+}
+
+// Its terms, its counts and its tokens are all as they were.
+pub spec fn is_unmoved(before: Worker, after: Worker) -> Bool {
+  after.stage == before.stage
+    and identical(after.pending, before.pending)
+    and identical(after.settled, before.settled)
+    and after.inbox.received == before.inbox.received
+    and identical(after.outbox, before.outbox)
+    and identical(after.station, before.station)
+    and identical(after.leader, before.leader)
 }
 
 // Every token that it has was sent to it, stamped by it or started by it.
 pub spec fn keeps_tokens(before: Worker, after: Worker, incoming: Packet?) -> Bool {
   (after.station.last_round == before.station.last_round
       or (before.station.held is some(held) and after.station.last_round == held.round))
+    and current_round(after) >= current_round(before)
     and (if after.station.held is some(token) {
       before.station.held == token
         or (incoming is some(packet) and packet.body is :token(carried) and carried == token)
@@ -110,6 +176,8 @@ pub spec fn keeps_tokens(before: Worker, after: Worker, incoming: Packet?) -> Bo
 
 pub spec fn is_fresh(token: Token, head: Worker) -> Bool {
   head.id == 0
+    and token.round == current_round(head)
+    and token.stage == head.stage
     and token.unvisited == head.ring_size()
     and token.since == head.station.last_round
     and token.sent == token.received
@@ -119,6 +187,8 @@ pub spec fn is_stamped(held: Token, token: Token, member: Worker) -> Bool {
   member.is_idle()
     and member.station.last_round == token.round == held.round
     and token.since == held.since
+    and token.stage == held.stage
+    and member.stage >= held.stage
     and token.unvisited == held.unvisited - 1
     and token.sent - token.received == held.sent - held.received + balance(member)
     and if token.woken.is_empty() {
@@ -130,7 +200,8 @@ pub spec fn is_stamped(held: Token, token: Token, member: Worker) -> Bool {
 // A receipt is only given for a term that has arrived.
 pub spec fn may_send(sender: Worker, packet: Packet) -> Bool {
   packet.from == sender.id and match packet.body {
-    :term(number, term, _) => sender.outbox.has_sent(packet.to, number, term)
+    :term(number, term, sender_stage) =>
+      sender.outbox.has_sent(packet.to, number, term) and sender_stage == sender.stage
     :token(token) => sender.station.outgoing == token and token.unvisited == packet.to + 1
     :term_receipt(number) =>
       packet.to < sender.ring_size() and sender.inbox.from[packet.to].has(number)

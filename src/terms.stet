@@ -12,7 +12,10 @@ pub type Monomial = List<Power>
 pub data Term { coefficient: big.Integer, monomial: Monomial }
 
 // The same term, for another order of the symbols. `sources` is where each of them stands now.
-pub fn Term.reordered(self, sources: [Size]) -> Term {
+fn Term.reordered(self, sources: [Size]) -> Term {
+  claim result.coefficient == @coefficient
+    and result.monomial == answer.reordered(@monomial, sources)
+
   Term { coefficient: @coefficient, monomial: sources.map(source => @monomial[source]) }
 }
 
@@ -22,6 +25,14 @@ pub spec fn Term.coefficient_of(self, monomial: Monomial) -> Int {
 
 pub spec fn coefficient_in(sum: [Term], monomial: Monomial) -> Int {
   sum.sum(term => term.coefficient_of(monomial))
+}
+
+pub spec fn reordered_coefficient_in(sum: [Term], sources: [Size], monomial: Monomial) -> Int {
+  sum.sum(term => if answer.reordered(term.monomial, sources) == monomial {
+    term.coefficient.value()
+  } else {
+    0
+  })
 }
 
 // No monomial is listed twice, and none with a coefficient of 0.
@@ -101,6 +112,22 @@ pub fn Polynomial.add_all(edit self, sum: [Term]) {
   }
 }
 
+pub fn Polynomial.add_reordered(edit self, sum: [Term], sources: [Size]) {
+  claim every monomial: Monomial {
+    @coefficient(monomial)
+      == (old self).coefficient(monomial) + reordered_coefficient_in(sum, sources, monomial)
+  }
+
+  for at, term in sum {
+    invariant every monomial: Monomial {
+      @coefficient(monomial)
+        == (old self).coefficient(monomial) + reordered_coefficient_in(sum[..at], sources, monomial)
+    }
+
+    @add(term.reordered(sources))
+  }
+}
+
 pub fn Polynomial.take_hardest(edit self) -> Term? {
   claim (result is none) == (old self).is_empty()
   claim if result is none { @is_empty() }
@@ -112,8 +139,17 @@ pub fn Polynomial.take_hardest(edit self) -> Term? {
   Term { coefficient: hardest.value, monomial: hardest.key }
 }
 
+pub spec fn Polynomial.listed(self) -> [Term] {
+  opaque
+
+  @coefficients.entries()
+    .reversed()
+    .map(entry => Term { coefficient: entry.value, monomial: entry.key })
+}
+
 // Lists the terms from the hardest to the simplest.
 pub fn Polynomial.terms(self) -> List<Term> {
+  claim result == @listed()
   claim is_combined(result)
   claim every monomial: Monomial { coefficient_in(result, monomial) == @coefficient(monomial) }
 

@@ -34,6 +34,7 @@ pub type Worker {
   claim @id < @inbox.from.size == @outbox.sent_to.size
   claim (@leader is not none) == (@id == 0)
   claim @outbox.waits_only_for_full_links()
+  claim if @station.held is some(token) { token.stage <= @stage }
 
   // It never forgets that a term has arrived.
   claim every method {
@@ -109,18 +110,34 @@ pub fn Worker.receive(edit self, take packet: Packet, stages: [Stage]) -> Packet
   claim is_step(old self, self, old packet)
   claim every goal: Goal { keeps_worth(old self, self, old packet, goal) }
   claim if result is some(receipt) { may_send(self, receipt) }
+  claim identical(@leader, old @leader)
 
   // A term is counted and added on its first arrival, and a repeat changes neither.
-  claim identical(@settled, old @settled)
+  claim if @stage == old @stage { identical(@settled, old @settled) }
   claim if old packet.body is :term(number, _, _) { @inbox.from[old packet.from].has(number) }
   claim if old packet.body is :term(number, term, _)
       and not (old @inbox.from)[old packet.from].has(number) {
     @inbox.received == old @inbox.received + 1 and every monomial: Monomial {
       added = if monomial == term.monomial { term.coefficient.value() } else { 0 }
-      @pending.coefficient(monomial) == (old @pending).coefficient(monomial) + added
+      carried = if @stage == old @stage {
+        0
+      } else {
+        terms.reordered_coefficient_in((old @settled).listed(), stages[@stage].sources, monomial)
+      }
+
+      @pending.coefficient(monomial) == (old @pending).coefficient(monomial) + carried + added
     }
   } else {
-    @inbox.received == old @inbox.received and identical(@pending, old @pending)
+    @inbox.received == old @inbox.received
+      and if @stage == old @stage { identical(@pending, old @pending) }
+  }
+
+  // A repeated term, or a token that has been overtaken, only gets its receipt.
+  claim if (old packet.body is :term(_, _, _) and not steps.is_new_term(old self, old packet))
+      or (old packet.body is :token(token)
+        and token.round <= old @station.last_round
+        and token.stage <= old @stage) {
+    steps.is_unmoved(old self, self)
   }
 
   sender = packet.from
@@ -151,9 +168,11 @@ pub fn Worker.receive(edit self, take packet: Packet, stages: [Stage]) -> Packet
 // Begins a stage, unless it already has. The terms that it had settled are its share of that
 // stage's formula.
 fn Worker.catch_up(edit self, stage: Size, stages: [Stage]) {
+  require stage < stages.size
+
   if stage <= @stage { return }
   @stage = stage
-  for term in @settled.terms() { @pending.add(term.reordered(stages[stage].sources)) }
+  @pending.add_reordered(@settled.terms(), stages[stage].sources)
   @settled = Polynomial()
 }
 
@@ -166,6 +185,7 @@ pub fn Worker.act(edit self, action: Action, stages: [Stage], now: Int) -> Packe
   }
 
   claim if succeeds and result is some(packet) { may_send(self, packet) }
+  claim steps.keeps_to(stages.size, old self, self)
 
   match action {
     :work => @work(stages[@stage])
@@ -217,7 +237,9 @@ fn Worker.hand_out(edit self, take parts: List<Term>, places: [Size]) {
 
 // An active worker keeps the token until it's idle.
 pub fn Worker.pass_token(edit self, stages: [Stage], now: Int) {
+  require @stage < stages.size
   claim is_step(old self, self, none)
+  claim steps.keeps_to(stages.size, old self, self)
 
   if not @is_idle() { return }
   token = @station.stamp(@outbox.sent, @inbox.received) else return
@@ -226,11 +248,13 @@ pub fn Worker.pass_token(edit self, stages: [Stage], now: Int) {
     return
   }
 
-  next = leader.judge(token, now, is_last_stage: @stage + 1 == stages.size)
-  round = leader.round()
-  if next is :stage { @catch_up(@stage + 1, stages) }
-  if next is not :nothing {
-    start_round(edit @station, round, @stage, @inbox.from.size, now)
+  match leader.judge(token, now, is_last_stage: @stage + 1 == stages.size) {
+    :nothing => {}
+    :round => start_round(edit @station, leader, @stage, @inbox.from.size, now)
+    :stage => {
+      start_round(edit @station, leader, @stage + 1, @inbox.from.size, now)
+      @catch_up(@stage + 1, stages)
+    }
   }
 }
 
@@ -246,13 +270,16 @@ pub fn Worker.check_timeout(edit self, now: Int) {
   if @is_token_home() { return }
   edit leader = @leader else return
   if leader.check_timeout(now) {
-    start_round(edit @station, leader.round(), @stage, @inbox.from.size, now)
+    start_round(edit @station, leader, @stage, @inbox.from.size, now)
   }
 }
 
 // The leader is the last stop, so a round that has passed it has passed every worker.
-fn start_round(edit station: Station, round: Size, stage: Size, workers: Size, now: Int) {
-  station.send(Token { round, since: station.last_round, unvisited: workers, stage }, now)
+fn start_round(edit station: Station, leader: Leader, stage: Size, workers: Size, now: Int) {
+  station.send(
+    Token { round: leader.round(), since: station.last_round, unvisited: workers, stage },
+    now,
+  )
 }
 
 // Returns the next packet that's due. Unless its receipt comes, it's due again at `resend_at`.
