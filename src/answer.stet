@@ -1,14 +1,40 @@
 // What the right answer is: the coefficients that one patient person would get, by rewriting each
 // term on its own until no rule matches, and only then adding up. None of this runs, and it calls
 // none of the workers' code.
-import ./rewriting { Rule }
-import ./terms { Monomial, Term }
+import ./rewriting { Rule, Stage }
+import ./terms { Monomial, Term, coefficient_in }
 
 // Asks for the coefficient that `target` has once the rules have been applied to the end.
 pub data Goal { rules: List<Rule>, target: Monomial }
 
-// What these terms contribute to that coefficient. For the whole formula, it's the right answer.
+// What these terms contribute to that coefficient. For a stage's whole formula, it's the right
+// answer.
 pub spec fn Goal.total(self, sum: [Term]) -> Int { sum.sum(term => @worth(term)) }
+
+// The same, once the terms are written in a new order of the symbols.
+pub spec fn Goal.reordered_total(self, sum: [Term], sources: [Size]) -> Int {
+  sum.sum(term => term.coefficient.value() * @unit_worth(reordered(term.monomial, sources)))
+}
+
+// The same for a stage's formula, which is the last of the `earlier` stages' answers, if there are
+// any.
+pub spec fn Goal.stage_total(self, stage: Stage, formula: [Term], earlier: [List<Term>]) -> Int {
+  previous = earlier.last() else return @total(formula)
+  @reordered_total(previous, stage.sources)
+}
+
+// These are the answers of the first few stages, if each is run alone on the answer of the one
+// before.
+pub spec fn are_answers(answers: [List<Term>], stages: [Stage], formula: [Term]) -> Bool {
+  last = answers.last() else return true
+  earlier = answers[..answers.size - 1]
+  stage = stages.get(earlier.size) else return false
+  are_answers(earlier, stages, formula) and every goal: Goal {
+    if goal.rules == stage.rules {
+      coefficient_in(last, goal.target) == goal.stage_total(stage, formula, earlier)
+    }
+  }
+}
 
 pub spec fn Goal.worth(self, term: Term) -> Int {
   term.coefficient.value() * @unit_worth(term.monomial)

@@ -16,13 +16,15 @@ pub type Cluster {
   pub readonly wire: Map<PacketId, Packet> = Map(),
   pub readonly stages: List<Stage>,
   pub readonly formula: ProofOnly<List<Term>>,
+  // of the stages before worker 0's
+  pub readonly answers: ProofOnly<List<List<Term>>> = proof_only([]),
   next_id: PacketId = 0,
 }
   claim safety.is_safe(@workers)
   claim every _, packet in @wire { safety.is_genuine(packet, @workers) }
 
   // Completion is announced only in the last stage.
-  claim @workers[0].stage < @stages.size
+  claim @answers.size == @workers[0].stage and @workers[0].stage < @stages.size
   claim if @workers[0].has_announced() { @workers[0].stage + 1 == @stages.size }
 
   // No worker begins a stage while any is still active in the one before, or a term of it has yet
@@ -33,9 +35,14 @@ pub type Cluster {
       or (@workers[0].stage == (old @workers)[0].stage + 1 and safety.is_finished(old @workers))
   }
 
-  // No part of the formula is ever lost or doubled.
+  // No part of a stage's formula is ever lost or doubled.
+  claim answer.are_answers(@answers, @stages, @formula)
   claim every goal: Goal {
-    if goal.rules == @stages[0].rules { ledger.worth(@workers, goal) == goal.total(@formula) }
+    stage = @stages[@answers.size]
+    if goal.rules == stage.rules {
+      ledger.stage_worth(@workers, stage.sources, goal)
+        == goal.stage_total(stage, @formula, @answers)
+    }
   }
   claim every method { @stages == old @stages and @formula == old @formula }
 
@@ -62,8 +69,10 @@ pub fn Cluster.new(take stages: List<Stage>, formula: [Term], size: Size, timeou
   }
 
   proof safety.start_is_safe(workers)
-  prove every goal: Goal { ledger.worth(workers, goal) == goal.total(formula) } by {
-    ledger.all_is_pending_at_start(workers, goal)
+  prove every goal: Goal {
+    ledger.stage_worth(workers, stages[0].sources, goal) == goal.total(formula)
+  } by {
+    ledger.all_is_pending_at_start(workers, stages[0].sources, goal)
     prove workers.sum(member => member.pending.worth(goal))
       == shares.sum(share => share.worth(goal))
   }
@@ -94,11 +103,24 @@ pub fn Cluster.act(edit self, at: Size, action: Action, now: Int) -> PacketId? {
 
   spec before = @workers
   sent = @workers[at].act(action, @stages, now) catch e {
-    proof step_keeps_claims(before, at, @workers[at], none)
+    proof step_keeps_claims(before, at, @workers[at], none, @stages[@workers[0].stage].sources)
     fail e
   }
 
-  proof step_keeps_claims(before, at, @workers[at], none)
+  proof step_keeps_claims(before, at, @workers[at], none, @stages[@workers[0].stage].sources)
+  @answers = proof_only(
+    if @workers[0].stage == before[0].stage {
+      @answers
+    } else {
+      @answers + [ledger.all_settled(before)]
+    }
+  )
+  prove if @workers[0].stage != before[0].stage {
+    answer.are_answers(@answers, @stages, @formula)
+  } by {
+    finished_stage_has_answer(old self)
+  }
+
   @put_on_wire(try sent)
 }
 
@@ -114,11 +136,17 @@ pub fn Cluster.deliver(edit self, id: PacketId) -> PacketId? {
   spec before = @workers
   spec delivered = packet
   receipt = @workers[at].receive(packet, @stages)
-  proof step_keeps_claims(before, at, @workers[at], delivered)
+  proof step_keeps_claims(before, at, @workers[at], delivered, @stages[@workers[0].stage].sources)
   @put_on_wire(try receipt)
 }
 
-proof fn step_keeps_claims(before: [Worker], at: Int, member: Worker, incoming: Packet?) {
+proof fn step_keeps_claims(
+  before: [Worker],
+  at: Int,
+  member: Worker,
+  incoming: Packet?,
+  sources: [Size],
+) {
   require safety.is_safe(before), 0 <= at < before.size, steps.is_step(before[at], member, incoming)
   require if incoming is some(packet) { packet.to == at and safety.is_genuine(packet, before) }
 
@@ -136,15 +164,55 @@ proof fn step_keeps_claims(before: [Worker], at: Int, member: Worker, incoming: 
   }
 
   claim every goal: Goal {
-    if steps.keeps_worth(before[at], member, incoming, goal) {
-      ledger.worth(after, goal) == ledger.worth(before, goal)
+    if steps.keeps_worth(before[at], member, incoming, sources, goal)
+        and member.stage <= before[0].stage {
+      ledger.stage_worth(after, sources, goal) == ledger.stage_worth(before, sources, goal)
     }
   } by {
-    ledger.step_keeps_worth(before, at, member, incoming, goal)
+    ledger.step_keeps_stage_worth(before, at, member, incoming, sources, goal)
+  }
+
+  claim every goal: Goal {
+    if steps.keeps_worth(before[at], member, incoming, sources, goal)
+        and member.stage > before[0].stage {
+      ledger.stage_worth(after, sources, goal)
+        == goal.reordered_total(ledger.all_settled(before), sources)
+    }
+  } by {
+    ledger.stage_starts_from_settled(before, member, sources, goal)
   }
 
   safety.stage_waits(before, at, member, incoming)
   safety.step_is_safe(before, at, member, incoming)
+}
+
+proof fn finished_stage_has_answer(cluster: Cluster) {
+  require safety.is_finished(cluster.workers)
+  claim every sum: List<Term> {
+    if every monomial: Monomial {
+      coefficient_in(sum, monomial)
+        == cluster.workers.sum(member => member.settled.coefficient(monomial))
+    } {
+      answer.are_answers(cluster.answers + [sum], cluster.stages, cluster.formula)
+    }
+  }
+
+  claim answer.are_answers(
+    cluster.answers + [ledger.all_settled(cluster.workers)],
+    cluster.stages,
+    cluster.formula,
+  )
+
+  stage = cluster.stages[cluster.answers.size]
+  prove every goal: Goal {
+    if goal.rules == stage.rules {
+      cluster.workers.sum(member => member.settled.coefficient(goal.target))
+        == coefficient_in(ledger.all_settled(cluster.workers), goal.target)
+        == goal.stage_total(stage, cluster.formula, cluster.answers)
+    }
+  } by {
+    ledger.all_is_settled_at_end(cluster.workers, stage.sources, goal)
+  }
 }
 
 pub fn Cluster.lose(edit self, id: PacketId) { _ = @wire.swap_remove(id) }
@@ -163,13 +231,11 @@ fn Cluster.put_on_wire(edit self, take packet: Packet) -> PacketId {
 // The terms that no rule matches, from every worker. Once the leader announces, it's the answer.
 pub fn Cluster.settled(self) -> List<Term> {
   claim terms.is_combined(result)
-  claim every goal: Goal {
-    if @workers[0].has_announced() and goal.rules == @stages[0].rules {
-      coefficient_in(result, goal.target) == goal.total(@formula)
-    }
+  claim if @workers[0].has_announced() {
+    @answers.size + 1 == @stages.size and answer.are_answers(@answers + [result], @stages, @formula)
   } by {
     safety.announcement_is_true(@workers)
-    ledger.all_is_settled_at_end(@workers, goal)
+    finished_stage_has_answer(self)
   }
 
   var sum = Polynomial()

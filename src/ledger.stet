@@ -1,5 +1,5 @@
 // Why the final coefficients are right: the terms that the workers hold, and those that are in
-// transit, are always worth just what the formula is. None of this runs.
+// transit, are always worth just what the current stage's formula is. None of this runs.
 import ./answer { Goal }
 import ./inbox { Arrivals }
 import ./safety { is_finished, is_genuine, is_ring, links_agree }
@@ -12,6 +12,42 @@ pub spec fn worth(workers: [Worker], goal: Goal) -> Int {
 
   workers.sum(member => held_worth(member, goal))
     + range_list(0, workers.size).sum(from => in_transit_from(from, workers, goal))
+}
+
+// What `worth` will gain as the workers that are behind begin the current stage.
+spec fn yet_to_reopen(workers: [Worker], stage: Int, sources: [Size], goal: Goal) -> Int {
+  opaque
+
+  workers.sum(member => if member.stage < stage {
+    steps.reopening(member, sources, goal)
+  } else {
+    0
+  })
+}
+
+// What the current stage will come to.
+pub spec fn stage_worth(workers: [Worker], sources: [Size], goal: Goal) -> Int {
+  opaque
+
+  head = workers.first() else return 0
+  worth(workers, goal) + yet_to_reopen(workers, head.stage, sources, goal)
+}
+
+pub spec fn all_settled(workers: [Worker]) -> [Term] {
+  last = workers.last() else return []
+  all_settled(workers[..workers.size - 1]) + last.settled.listed()
+}
+
+proof fn all_settled_adds_up(workers: [Worker], sources: [Size], goal: Goal) {
+  claim terms.coefficient_in(all_settled(workers), goal.target)
+    == workers.sum(member => member.settled.coefficient(goal.target))
+  claim goal.reordered_total(all_settled(workers), sources)
+    == workers.sum(member => member.settled.coefficient(goal.target))
+      + workers.sum(member => steps.reopening(member, sources, goal))
+
+  if workers.size > 0 {
+    all_settled_adds_up(workers[..workers.size - 1], sources, goal)
+  }
 }
 
 spec fn in_transit_from(from: Int, workers: [Worker], goal: Goal) -> Int {
@@ -142,15 +178,18 @@ proof fn step_changes_sender(
     == in_transit_from(from, after, goal) - ids.sum(to => goal.total(later[to]))
 }
 
-pub proof fn step_keeps_worth(
+proof fn step_keeps_worth(
   before: [Worker],
   at: Int,
   member: Worker,
   incoming: Packet?,
+  sources: [Size],
   goal: Goal,
 ) {
-  require is_exchange(before, at, member, incoming), keeps_worth(before[at], member, incoming, goal)
-  claim worth(before.with_item_at(at, member), goal) == worth(before, goal)
+  require is_exchange(before, at, member, incoming)
+  require keeps_worth(before[at], member, incoming, sources, goal)
+  claim worth(before.with_item_at(at, member), goal)
+    == worth(before, goal) + steps.reopened(before[at], member, sources, goal)
 
   ids = range_list(0, before.size)
   after = before.with_item_at(at, member)
@@ -180,14 +219,58 @@ pub proof fn step_keeps_worth(
   )
 }
 
-pub proof fn all_is_pending_at_start(workers: [Worker], goal: Goal) {
+pub proof fn step_keeps_stage_worth(
+  before: [Worker],
+  at: Int,
+  member: Worker,
+  incoming: Packet?,
+  sources: [Size],
+  goal: Goal,
+) {
+  require safety.is_safe(before), is_exchange(before, at, member, incoming)
+  require steps.keeps_stage(before[at], member, incoming), member.stage <= before[0].stage
+  require keeps_worth(before[at], member, incoming, sources, goal)
+  claim stage_worth(before.with_item_at(at, member), sources, goal)
+    == stage_worth(before, sources, goal)
+
+  stage = before[0].stage
+  safety.stage_waits(before, at, member, incoming)
+  step_keeps_worth(before, at, member, incoming, sources, goal)
+  prove yet_to_reopen(before.with_item_at(at, member), stage, sources, goal)
+    == yet_to_reopen(before, stage, sources, goal)
+      - steps.reopened(before[at], member, sources, goal)
+}
+
+// Worker 0 becomes `head` by beginning a stage.
+pub proof fn stage_starts_from_settled(
+  before: [Worker],
+  head: Worker,
+  sources: [Size],
+  goal: Goal,
+) {
+  require is_exchange(before, 0, head, none), is_finished(before), head.stage > before[0].stage
+  require keeps_worth(before[0], head, none, sources, goal)
+  claim stage_worth(before.with_item_at(0, head), sources, goal)
+    == goal.reordered_total(all_settled(before), sources)
+
+  step_keeps_worth(before, 0, head, none, sources, goal)
+  all_is_settled_at_end(before, sources, goal)
+  all_settled_adds_up(before, sources, goal)
+  prove yet_to_reopen(before, head.stage, sources, goal)
+    == before.sum(member => steps.reopening(member, sources, goal))
+  prove yet_to_reopen(before.with_item_at(0, head), head.stage, sources, goal)
+    == yet_to_reopen(before, head.stage, sources, goal) - steps.reopening(before[0], sources, goal)
+}
+
+pub proof fn all_is_pending_at_start(workers: [Worker], sources: [Size], goal: Goal) {
   require every member in workers {
-    member.settled.is_empty()
+    member.stage == 0
+      and member.settled.is_empty()
       and not member.outbox.has_backlog()
       and every count in member.outbox.sent_to { count == 0 }
   }
 
-  claim worth(workers, goal) == workers.sum(member => member.pending.worth(goal))
+  claim stage_worth(workers, sources, goal) == workers.sum(member => member.pending.worth(goal))
 
   prove every from in 0..workers.size {
     every to in 0..workers.size { in_transit(from, to, workers, goal) == 0 }
@@ -197,10 +280,15 @@ pub proof fn all_is_pending_at_start(workers: [Worker], goal: Goal) {
   prove every member in workers { held_worth(member, goal) == member.pending.worth(goal) }
 }
 
-pub proof fn all_is_settled_at_end(workers: [Worker], goal: Goal) {
+pub proof fn all_is_settled_at_end(workers: [Worker], sources: [Size], goal: Goal) {
   require is_ring(workers), is_finished(workers)
   claim worth(workers, goal) == workers.sum(member => member.settled.coefficient(goal.target))
+  claim stage_worth(workers, sources, goal)
+    == worth(workers, goal)
+    == terms.coefficient_in(all_settled(workers), goal.target)
 
+  all_settled_adds_up(workers, sources, goal)
+  prove yet_to_reopen(workers, workers[0].stage, sources, goal) == 0
   prove every from in 0..workers.size {
     every to in 0..workers.size { in_transit(from, to, workers, goal) == 0 }
   }

@@ -98,7 +98,9 @@ pub spec fn keeps_stage(before: Worker, after: Worker, incoming: Packet?) -> Boo
       or (incoming is none and ends_stage(before, after)))
     and if before.is_idle() and not is_new_term(before, incoming) {
       after.outbox.sent_to == before.outbox.sent_to
-        and if after.stage == before.stage { after.is_idle() }
+        and if after.stage == before.stage {
+          after.is_idle() and identical(after.settled, before.settled)
+        }
     }
 }
 
@@ -210,17 +212,38 @@ pub spec fn may_send(sender: Worker, packet: Packet) -> Bool {
 }
 
 // What the terms in a worker's hands contribute to a final coefficient. Settled terms count just as
-// they stand, since they won't be rewritten.
+// they stand, since they won't be rewritten in this stage.
 pub spec fn held_worth(member: Worker, goal: Goal) -> Int {
   member.pending.worth(goal)
     + member.outbox.backlog_worth(goal)
     + member.settled.coefficient(goal.target)
 }
 
-// It gains only a term that arrives for the first time, and loses only what it sends.
-pub spec fn keeps_worth(before: Worker, after: Worker, incoming: Packet?, goal: Goal) -> Bool {
+// How much more its settled terms are worth once it begins a stage, and they can be rewritten
+// again.
+pub spec fn reopening(member: Worker, sources: [Size], goal: Goal) -> Int {
+  goal.reordered_total(member.settled.listed(), sources) - member.settled.coefficient(goal.target)
+}
+
+pub spec fn reopened(before: Worker, after: Worker, sources: [Size], goal: Goal) -> Int {
+  if after.stage == before.stage { 0 } else { reopening(before, sources, goal) }
+}
+
+// Apart from beginning a stage, it gains only a term that arrives for the first time, and loses
+// only what it sends.
+pub spec fn keeps_worth(
+  before: Worker,
+  after: Worker,
+  incoming: Packet?,
+  sources: [Size],
+  goal: Goal,
+) -> Bool {
   sent = after.outbox.sent_worth(goal) - before.outbox.sent_worth(goal)
-  held_worth(after, goal) == held_worth(before, goal) + gain(before, incoming, goal) - sent
+  held_worth(after, goal)
+    == held_worth(before, goal)
+      + reopened(before, after, sources, goal)
+      + gain(before, incoming, goal)
+      - sent
 }
 
 pub spec fn gain(member: Worker, incoming: Packet?, goal: Goal) -> Int {

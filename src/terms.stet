@@ -118,7 +118,15 @@ pub fn Polynomial.add_reordered(edit self, sum: [Term], sources: [Size]) {
       == (old self).coefficient(monomial) + reordered_coefficient_in(sum, sources, monomial)
   }
 
+  claim every goal: Goal {
+    @worth(goal) == (old self).worth(goal) + goal.reordered_total(sum, sources)
+  }
+
   for at, term in sum {
+    invariant every goal: Goal {
+      @worth(goal) == (old self).worth(goal) + goal.reordered_total(sum[..at], sources)
+    }
+
     invariant every monomial: Monomial {
       @coefficient(monomial)
         == (old self).coefficient(monomial) + reordered_coefficient_in(sum[..at], sources, monomial)
@@ -141,6 +149,8 @@ pub fn Polynomial.take_hardest(edit self) -> Term? {
 
 pub spec fn Polynomial.listed(self) -> [Term] {
   opaque
+
+  claim every monomial: Monomial { coefficient_in(result, monomial) == @coefficient(monomial) }
 
   @coefficients.entries()
     .reversed()

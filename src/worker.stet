@@ -106,9 +106,12 @@ fn Worker.is_token_home(self) -> Bool {
 
 // Returns the receipt for a term or a token. A repeat gets one too, since the first may be lost.
 pub fn Worker.receive(edit self, take packet: Packet, stages: [Stage]) -> Packet? {
-  require packet.from < @ring_size()
+  require packet.from < @ring_size(), @stage < stages.size
   claim is_step(old self, self, old packet)
-  claim every goal: Goal { keeps_worth(old self, self, old packet, goal) }
+  claim every goal: Goal {
+    keeps_worth(old self, self, old packet, stages[@stage].sources, goal)
+  }
+
   claim if result is some(receipt) { may_send(self, receipt) }
   claim identical(@leader, old @leader)
 
@@ -181,7 +184,9 @@ pub fn Worker.act(edit self, action: Action, stages: [Stage], now: Int) -> Packe
   require @stage < stages.size
   claim is_step(old self, self, none)
   claim every goal: Goal {
-    if goal.rules == stages[old @stage].rules { keeps_worth(old self, self, none, goal) }
+    if (old self).is_idle() or goal.rules == stages[old @stage].rules {
+      keeps_worth(old self, self, none, stages[@stage].sources, goal)
+    }
   }
 
   claim if succeeds and result is some(packet) { may_send(self, packet) }
@@ -205,7 +210,7 @@ pub fn Worker.work(edit self, stage: Stage) {
 
   // Nothing is lost, even if the rewrite fails.
   claim every goal: Goal {
-    if goal.rules == stage.rules { keeps_worth(old self, self, none, goal) }
+    if goal.rules == stage.rules { keeps_worth(old self, self, none, stage.sources, goal) }
   }
 
   term = @pending.take_hardest() else return
