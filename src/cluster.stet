@@ -16,7 +16,8 @@ pub type Cluster {
   pub readonly wire: Map<PacketId, Packet> = Map(),
   pub readonly stages: List<Stage>,
   pub readonly formula: ProofOnly<List<Term>>,
-  // of the stages before worker 0's
+
+  // What each stage before worker 0's came to, in that stage's order of the symbols.
   pub readonly answers: ProofOnly<List<List<Term>>> = proof_only([]),
   next_id: PacketId = 0,
 }
@@ -172,6 +173,7 @@ proof fn step_keeps_claims(
     ledger.step_keeps_stage_worth(before, at, member, incoming, sources, goal)
   }
 
+  // A new stage's formula is all that the workers had settled.
   claim every goal: Goal {
     if steps.keeps_worth(before[at], member, incoming, sources, goal)
         and member.stage > before[0].stage {
@@ -186,6 +188,7 @@ proof fn step_keeps_claims(
   safety.step_is_safe(before, at, member, incoming)
 }
 
+// What the workers have settled is the stage's answer, whether or not it has been combined.
 proof fn finished_stage_has_answer(cluster: Cluster) {
   require safety.is_finished(cluster.workers)
   claim every sum: List<Term> {

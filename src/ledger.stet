@@ -234,7 +234,6 @@ pub proof fn step_keeps_stage_worth(
     == stage_worth(before, sources, goal)
 
   stage = before[0].stage
-  safety.stage_waits(before, at, member, incoming)
   step_keeps_worth(before, at, member, incoming, sources, goal)
   prove yet_to_reopen(before.with_item_at(at, member), stage, sources, goal)
     == yet_to_reopen(before, stage, sources, goal)

@@ -86,11 +86,11 @@ spec fn has_sound_tokens(member: Worker, workers: [Worker]) -> Bool {
 // What's true of every packet on the wire, however old.
 pub spec fn is_genuine(packet: Packet, workers: [Worker]) -> Bool {
   is_ring(workers) and packet.from < workers.size and match packet.body {
-    :term(number, term, sender_stage) => workers[packet.from].outbox.has_sent(
-      packet.to, number, term,
-    )
-      and (sender_stage == workers[0].stage
-        or workers[packet.to].inbox.from[packet.from].has(number))
+    :term(number, term, sender_stage) => {
+      workers[packet.from].outbox.has_sent(packet.to, number, term)
+        and (sender_stage == workers[0].stage
+          or workers[packet.to].inbox.from[packet.from].has(number))
+    }
     :token(token) => token.unvisited == packet.to + 1 and is_sound(token, workers)
     :term_receipt(number) =>
       packet.to < workers.size and workers[packet.from].inbox.from[packet.to].has(number)

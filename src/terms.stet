@@ -123,10 +123,6 @@ pub fn Polynomial.add_reordered(edit self, sum: [Term], sources: [Size]) {
   }
 
   for at, term in sum {
-    invariant every goal: Goal {
-      @worth(goal) == (old self).worth(goal) + goal.reordered_total(sum[..at], sources)
-    }
-
     invariant every monomial: Monomial {
       @coefficient(monomial)
         == (old self).coefficient(monomial) + reordered_coefficient_in(sum[..at], sources, monomial)
