@@ -65,6 +65,46 @@ There are no parentheses. A term is rewritten by the first rule whose left side 
 rule does. Each term on a rule's right side has to be simpler than its left side, which means that
 it has a lower power of the first listed symbol in which they differ.
 
+### In stages
+
+```text
+symbols s t u m
+formula s^2 + t^2 + u^2
+rule s -> -t - u + 4 m^2
+rule m^4 -> 0
+then symbols u t s m
+rule u -> -t - s + 4 m^2
+```
+
+A `then` line starts a new stage, whose formula is the answer of the one before. A rule applies only
+in its own stage, and a stage may have none. `then` alone keeps the order of the symbols, and
+`then symbols` gives a new one, which lists each symbol exactly once. Every `formula` line feeds the
+first stage, wherever it stands.
+
+    tmp/main examples/stages.txt
+
+```text
+Round 1, ticks 0-9: inconclusive: counted 11 terms sent but 8 received; workers 0, 1, 2 were woken since the start
+Round 2, ticks 9-21: inconclusive: workers 0, 2, 3 were woken since round 1
+Round 3, ticks 21-28: finished stage 1 of 2: 11 terms sent and received, and nobody was woken
+Round 4, ticks 28-40: inconclusive: counted 8 terms sent but 4 received; workers 0, 1 were woken since round 3
+Round 5, ticks 40-53: inconclusive: workers 1, 2, 3 were woken since round 4
+Round 6, ticks 53-62: finished stage 2 of 2: 13 terms sent and received, and nobody was woken
+
+Final coefficients:
+   2  t^2
+   2  t s
+  -8  t m^2
+   2  s^2
+  -8  s m^2
+
+Network: 96 packets sent, 0 duplicated, 0 lost; 0 repeated terms ignored
+```
+
+It's one run, so ticks, round numbers, outages, the doubled timeout and the network's counts all carry
+on. Each round's counts of terms cover its own stage alone. Only the last stage's coefficients are
+printed, in that stage's order. A run that's stopped first prints none, and names worker 0's stage.
+
 ## How it works
 
 Worker 0 sends the token to the last worker, and it comes back through all the others. A worker
@@ -77,8 +117,12 @@ repeats are ignored. A token that's overdue is replaced, though the old one may 
 So unlike the textbook's, this token never clears a worker's mark, which its replacement may need.
 It asks who was woken since the last round that came home.
 
+Worker 0 begins the next stage as it announces that one has finished. Any other worker begins it when
+a token or a term of that stage first reaches it, and then looks again at the terms that it had
+settled. *Completion* is the end of the last stage.
+
 src/worker.stet has the rules that a worker follows, and src/simulation.stet has the network and the
-faults. src/safety.stet argues that the announcement is never early. src/answer.stet defines the
+faults. src/safety.stet argues that an announcement is never early. src/answer.stet defines the
 right coefficients, and src/ledger.stet argues that the workers get them. src/journey.stet counts
 where a token spends its ticks.
 
@@ -100,20 +144,25 @@ These hold for any number of workers, any order of their steps, and any loss, du
 outage. They don't say that a run ends, or that it can't panic or run out of memory.
 
 - Once completion is announced, the workers' coefficients are exactly those that you'd get by
-  rewriting each term on its own to the end, and then adding up. Like terms are combined, and none
-  has a coefficient of 0. This proof starts from the rules and the formula as they were read, and
-  stops at the list of terms that the report is given.
+  rewriting each term on its own to the end, and then adding up, and doing the same for each later
+  stage on the answer of the one before. Like terms are combined, and none has a coefficient of 0.
+  This proof starts from the rules, the formula and each symbol's move from one order to the next, as
+  they were read. It stops at the list of terms that the report is given.
 - No coefficient is dropped or doubled on its way. Each part of a rewritten term is kept or posted
   once, and what's posted has been sent or is still in a backlog. After every step, the terms that
-  the workers hold and those in transit would simplify to the same answer as the formula.
+  the workers hold and those in transit would simplify to the same answer as the stage's formula.
 - Every copy on the wire carries the term that was sent under its number.
 - Completion is never announced while a worker is active, or while a term that was sent has yet to
   be taken in. Any term that's still on the wire then is a repeat.
+- No worker begins a stage until every worker has begun the one before and is idle, and every term
+  that was sent has been taken in. Completion is announced only once all are in the last stage.
+- So a term that's left over from an earlier stage is a repeat. Neither it nor an earlier stage's
+  token changes its receiver's stage, terms, counts or tokens, or ends a round.
 - A term's first arrival adds 1 to the receiver's count, and adds its coefficient to the terms that
   the receiver has to look at. A repeat changes no count of received terms and no coefficient.
   Resending a term doesn't count it again.
-- Only the current round's token can announce. A timeout that replaces a token also ends its round,
-  and worker 0 never goes back to an earlier one.
+- Only the current round's token can end a stage. A timeout that replaces a token also ends its
+  round, and worker 0 never goes back to an earlier one.
 - A term that was sent stays on its sender's schedule for resending until it has arrived. A link
   never has more unconfirmed terms than its limit, and others wait only while it's full.
 - The report has no table of coefficients unless completion was announced.
@@ -130,13 +179,18 @@ outage. They don't say that a run ends, or that it can't panic or run out of mem
   counted, that it's called lost only if no copy could go on, and when it came back. An onlooker
   watches over 10,000 random runs with every kind of fault, and writes each round's line for itself.
   The same runs check that skipping the ticks in which nothing happens changes nothing.
+- That a round's counts cover its own stage alone, the tick in which each worker begins a stage, and
+  which stage a stopped run names. The onlooker watches 5,000 more runs, of two to four stages.
 - That a link's limit is 64.
-- That each term goes to the worker that's responsible for it. The answer doesn't depend on that.
-- Reading the problem, printing the report, the order of its terms, and the exit codes. The printed
-  coefficients are compared with the multinomial theorem on expansions of up to 23,426 terms.
+- That each term goes to the worker that's responsible for it, which is the same in every stage. The
+  answer doesn't depend on that.
+- Reading the problem, working out where each symbol moves in a new order, printing the report, the
+  order of its terms, and the exit codes. The printed coefficients are compared with the multinomial
+  theorem on expansions of up to 23,426 terms.
 
 As a check on the proof's definition of the right answer, the coefficients are also compared with a
-plain model's, on random problems with random faults.
+plain model's, on random problems with random faults. The model runs each stage as a problem of its
+own, and retypes its answer as the next one's formula.
 
 That each rule makes terms simpler is checked as it's read, and that powers stay below 2^63 is
 checked on every rewrite. So is that the term and the rule have the same number of symbols.
@@ -152,5 +206,7 @@ checked on every rewrite. So is that the term and the rule have the same number 
   20th power of four terms takes 0.1 seconds with `--delay 1000`, but about 12 with 100 workers,
   and far longer with 1,000.
 - Every term stores a power for every symbol, so a sum of 8,000 different symbols takes 2 GB.
+- Each stage takes at least one round, and looks at every term again. A million stages with two terms
+  take about 3 seconds and 550 MB. Each stores its order, so 8,000 stages of 8,000 symbols take 2 GB.
 - Every coefficient is padded to the longest, so one of 20,000 digits among 20,000 terms makes
   400 MB of output.
