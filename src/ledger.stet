@@ -178,7 +178,7 @@ proof fn step_changes_sender(
     == in_transit_from(from, after, goal) - ids.sum(to => goal.total(later[to]))
 }
 
-proof fn step_keeps_worth(
+pub proof fn step_keeps_worth(
   before: [Worker],
   at: Int,
   member: Worker,
