@@ -1,7 +1,10 @@
 # Notes
 
 ## Open questions
-None.
+- With `--hold`, a round's counts can match, with nobody woken, although a worker passed the token on
+  while it was busy with terms of its own. The ticket doesn't say what that round does. By rules 1
+  and 8 it can't end a stage, so it reads "inconclusive: worker 2 was still busy", or "workers 1, 2
+  were still busy". Is that the wording you want?
 
 ## Rules that must always hold
 1. I'm never told that the algebra has finished while a worker still has a term to look at, or a
@@ -19,6 +22,7 @@ None.
    term of it is in transit.
 9. Nothing left over from an earlier stage, whether a repeated term or a replaced token, changes a
    later stage's counts or coefficients, or ends it.
+10. With `--hold`, no worker holds a token for more than that many ticks at a stretch.
 
 ## Other rules
 - At most 64 terms are unconfirmed on one link. Others wait and combine with their like terms, and
@@ -54,3 +58,9 @@ None.
 - The token that ends a stage has overtaken all the earlier ones, so none of them is reported as
   coming back in a later stage.
 - Stages are numbered like rounds, from 1 and without commas.
+- A worker is "still busy" if it was active as it passed the token on, even if it was only waiting for
+  room on a link. That's given as a reason only if the counts match and nobody was woken. A replaced
+  token that a busy worker passed on is never "looking conclusive".
+- `--hold` also limits how long a replaced token is held. A worker that lost a token by going down
+  starts its ticks afresh if it takes another copy.
+- A token has been passed on once it's first sent, so resending it doesn't count as holding it.
