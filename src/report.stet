@@ -65,13 +65,17 @@ fn doubts(token: Token, earlier_terms: Int) -> List<Text> {
   }
 
   if not token.woken.is_empty() {
-    numbers = token.woken.sorted().map(worker => "{worker}").join(", ")
-    who = if token.woken.size == 1 { "worker {numbers} was" } else { "workers {numbers} were" }
     since = if token.since == 0 { "the start" } else { "round {token.since}" }
-    found.push("{who} woken since {since}")
+    found.push("{who_was(token.woken)} woken since {since}")
   }
 
+  if found.is_empty() { found.push("{who_was(token.busy)} still busy") }
   found
+}
+
+fn who_was(workers: [Size]) -> Text {
+  numbers = workers.sorted().map(worker => "{worker}").join(", ")
+  if workers.size == 1 { "worker {numbers} was" } else { "workers {numbers} were" }
 }
 
 fn delay(summary: Summary) -> Text {

@@ -142,3 +142,11 @@ test "a replaced token's return is dated by its arrival, even if worker 0 is bus
   run.run()
   expect describe(run, given.symbols).lines()[0].contains("; it came back at tick 10 ")
 }
+
+test "busy workers are named only if there's no other doubt" {
+  token = Token { round: 2, since: 1, unvisited: 0, busy: [2, 0] }
+  expect doubts(token, 0) == ["workers 0, 2 were still busy"]
+  expect doubts(Token { ..token, busy: [1] }, 0) == ["worker 1 was still busy"]
+  expect doubts(Token { ..token, sent: 1 }, 0) == ["counted 1 term sent but 0 received"]
+  expect doubts(Token { ..token, woken: [1] }, 0) == ["worker 1 was woken since round 1"]
+}

@@ -14,11 +14,13 @@ pub data Token {
   sent: Int = 0,    // by the workers that it has visited, since the run began
   received: Int = 0,
   woken: List<Size> = [],  // those of them that received a term after round `since` had passed
+  busy: List<Size> = [],   // those of them that were still active as they passed it on
 }
 
-// Whether the token has been all the way around, and shows that no work is left.
+// Whether the token has been all the way around, and shows that no work is left. A worker can be
+// busy with terms of its own, which neither the counts nor `woken` would show.
 pub fn Token.is_conclusive(self) -> Bool {
-  @unvisited == 0 and @sent == @received and @woken.is_empty()
+  @unvisited == 0 and @sent == @received and @woken.is_empty() and @busy.is_empty()
 }
 
 pub type Station {
@@ -49,13 +51,14 @@ pub fn Station.hold(edit self, take token: Token) {
 
 pub fn Station.lose_token(edit self) { @held = none }
 
-// Adds an idle worker's counts and recent activity to the token that it holds, and gives that up.
-pub fn Station.stamp(edit self, sent: Int, received: Int) -> Token? {
+// Adds a worker's counts and recent activity to the token that it holds, and gives that up.
+pub fn Station.stamp(edit self, sent: Int, received: Int, is_busy: Bool) -> Token? {
   var token = try @held.take()
   token.unvisited -= 1
   token.sent += sent
   token.received += received
   if @was_woken_since(token.since) { token.woken.push(token.unvisited) }
+  if is_busy { token.busy.push(token.unvisited) }
   @last_round = token.round
   token
 }

@@ -2,16 +2,23 @@ fn token_for_worker_2(round: Size, since: Size) -> Token { Token { round, since,
 
 fn Station.visit(edit self, round: Size, since: Size) -> Token? {
   @hold(token_for_worker_2(round, since))
-  @stamp(0, 0)
+  @stamp(0, 0, is_busy: false)
 }
 
 test "a token gathers counts and recent activity" {
   var station = Station()
   station.note_term()
   station.hold(Token { round: 1, since: 0, unvisited: 3, sent: 5, received: 1, woken: [4] })
-  expect station.stamp(2, 3)
+  expect station.stamp(2, 3, is_busy: false)
     == Token { round: 1, since: 0, unvisited: 2, sent: 7, received: 4, woken: [4, 2] }
-  expect station.stamp(2, 3) is none
+  expect station.stamp(2, 3, is_busy: false) is none
+}
+
+test "a busy worker says so on the token, and isn't counted as woken" {
+  var station = Station()
+  station.hold(Token { round: 1, since: 0, unvisited: 3, busy: [4] })
+  expect station.stamp(2, 3, is_busy: true)
+    == Token { round: 1, since: 0, unvisited: 2, sent: 2, received: 3, busy: [4, 2] }
 }
 
 test "activity is old news once a whole round has seen it" {
@@ -33,7 +40,7 @@ test "repeated and overtaken tokens are ignored" {
   var station = Station()
   station.hold(token_for_worker_2(3, 0))
   station.hold(token_for_worker_2(2, 0))
-  expect station.stamp(0, 0)?.round == 3
+  expect station.stamp(0, 0, is_busy: false)?.round == 3
   expect station.visit(each(2, 3), since: 0) is none
 }
 
@@ -55,4 +62,5 @@ test "only a whole round with equal counts and no activity is conclusive" {
   expect not Token { ..clean, unvisited: 1 }.is_conclusive()
   expect not Token { ..clean, received: each(3, 5) }.is_conclusive()
   expect not Token { ..clean, woken: [0] }.is_conclusive()
+  expect not Token { ..clean, busy: [0] }.is_conclusive()
 }

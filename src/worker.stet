@@ -247,7 +247,7 @@ pub fn Worker.pass_token(edit self, stages: [Stage], now: Int) {
   claim steps.keeps_to(stages.size, old self, self)
 
   if not @is_idle() { return }
-  token = @station.stamp(@outbox.sent, @inbox.received) else return
+  token = @station.stamp(@outbox.sent, @inbox.received, is_busy: not @is_idle()) else return
   edit leader = @leader else {
     @station.send(token, now)
     return
