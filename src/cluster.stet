@@ -5,6 +5,7 @@ import ./leader { Leader }
 import ./ledger
 import ./rewriting { Stage }
 import ./safety
+import ./station { HoldLimit }
 import ./steps
 import ./terms { Monomial, Polynomial, Term, coefficient_in }
 import ./worker { Action, Packet, Worker }
@@ -48,7 +49,13 @@ pub type Cluster {
   claim every method { @stages == old @stages and @formula == old @formula }
 
 // Each worker starts with the terms of the formula that it's responsible for.
-pub fn Cluster.new(take stages: List<Stage>, formula: [Term], size: Size, timeout: Int) -> Cluster {
+pub fn Cluster.new(
+  take stages: List<Stage>,
+  formula: [Term],
+  size: Size,
+  timeout: Int,
+  hold_limit: HoldLimit?,
+) -> Cluster {
   require size >= 1, stages.size >= 1
   claim result.stages == old stages and result.formula == formula
 
@@ -66,7 +73,7 @@ pub fn Cluster.new(take stages: List<Stage>, formula: [Term], size: Size, timeou
     invariant workers.size == id and every at, member in workers { steps.is_new(member, at, size) }
     invariant every at, member in workers { identical(member.pending, shares[at]) }
 
-    workers.push(Worker(id, size, shares[id], timeout))
+    workers.push(Worker(id, size, shares[id], timeout, hold_limit))
   }
 
   proof safety.start_is_safe(workers)
@@ -126,7 +133,7 @@ pub fn Cluster.act(edit self, at: Size, action: Action, now: Int) -> PacketId? {
 }
 
 // Returns the receipt that the receiver puts on the wire, if any.
-pub fn Cluster.deliver(edit self, id: PacketId) -> PacketId? {
+pub fn Cluster.deliver(edit self, id: PacketId, now: Int) -> PacketId? {
   // Nothing that's left over from an earlier stage changes its receiver.
   claim if (old @wire).get(id) is some(leftover) and safety.is_left_over(leftover, old @workers) {
     steps.is_unmoved((old @workers)[leftover.to], @workers[leftover.to])
@@ -136,7 +143,7 @@ pub fn Cluster.deliver(edit self, id: PacketId) -> PacketId? {
   at = packet.to
   spec before = @workers
   spec delivered = packet
-  receipt = @workers[at].receive(packet, @stages)
+  receipt = @workers[at].receive(packet, @stages, now)
   proof step_keeps_claims(before, at, @workers[at], delivered, @stages[@workers[0].stage].sources)
   @put_on_wire(try receipt)
 }

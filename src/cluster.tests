@@ -3,6 +3,7 @@ import ./model
 import ./problem { Problem }
 
 type Workers = Int where 1 <= it <= 4
+type ShortHold = Int where 0 <= it <= 50
 
 // Looks at the real state of every worker, which no token can.
 fn Cluster.has_work_left(self) -> Bool {
@@ -16,7 +17,7 @@ fn Cluster.take_random_step(edit self, edit rng: random.Rng, now: Int) {
   at = rng.below(@workers.size)
   packet = rng.choice(@wire.keys())
   match rng.below(24) {
-    0..=7 => if packet is some(id) { _ = @deliver(id) }
+    0..=7 => if packet is some(id) { _ = @deliver(id, now) }
     8..=9 => if packet is some(id) { @lose(id) }
     10 => if packet is some(id) { _ = @duplicate(id) }
     11..=12 => _ = @act(at, :work, now)
@@ -27,8 +28,15 @@ fn Cluster.take_random_step(edit self, edit rng: random.Rng, now: Int) {
   }
 }
 
-fn check_random_order(edit rng: random.Rng, given: Problem, expected: [Term], size: Workers) {
-  var cluster = Cluster(given.stages, given.formula, size, timeout: 20), now = 0
+fn check_random_order(
+  edit rng: random.Rng,
+  given: Problem,
+  expected: [Term],
+  size: Workers,
+  hold_limit: HoldLimit? = none,
+) {
+  var cluster = Cluster(given.stages, given.formula, size, timeout: 20, hold_limit: hold_limit)
+  var now = 0
   while cluster.leader().announcement is none {
     stage = cluster.workers[0].stage
     was_over = not cluster.has_work_left() and cluster.workers.all(member => member.stage == stage)
@@ -63,4 +71,14 @@ test "in any order of events, each stage waits for the one before" (seed: u64, s
   var rng = random.new(seed)
   calculation = model.random_calculation(edit rng)
   check_random_order(edit rng, calculation.given, calculation.answer, size)
+}
+
+test "in any order of events, a token that busy workers pass on ends no stage early" (
+  seed: u64,
+  size: Workers,
+  hold_limit: ShortHold,
+) {
+  var rng = random.new(seed)
+  calculation = model.random_calculation(edit rng)
+  check_random_order(edit rng, calculation.given, calculation.answer, size, hold_limit)
 }

@@ -3,6 +3,7 @@ import random
 import ./cluster { Cluster, PacketId }
 import ./journey { Journey, Summary, Whereabouts }
 import ./problem { Problem }
+import ./station { HoldLimit }
 
 // Every pair of workers has its own counts, so memory grows with the square of this.
 pub type WorkerCount = Int where 1 <= it <= 1000
@@ -23,6 +24,7 @@ pub data Conditions {
   max_delay: Delay = 1,
   outages: List<Outage> = [],
   timeout: Delay? = none,  // for the first token
+  hold_limit: HoldLimit? = none,
 }
 
 pub data Traffic { packets: Int = 0, lost: Int = 0, duplicated: Int = 0, repeated_terms: Int = 0 }
@@ -57,6 +59,7 @@ pub fn Simulation.new(given: Problem, take conditions: Conditions) -> Simulation
       given.formula,
       conditions.workers,
       if conditions.timeout is some(ticks) { Int(ticks) } else { 4 * slowest_lap },
+      conditions.hold_limit,
     ),
     rng: random.new(conditions.seed),
     journey: Journey(:on_its_way_to(conditions.workers - 1), 0),
@@ -175,7 +178,7 @@ fn Simulation.deliver(edit self, id: PacketId) {
   receiver = @cluster.wire[id].to
   is_term = @cluster.wire[id].body is :term(_, _, _)
   received = @cluster.workers[receiver].inbox.received
-  if @cluster.deliver(id) is some(receipt) { @carry(receipt) }
+  if @cluster.deliver(id, @now) is some(receipt) { @carry(receipt) }
   if is_term and @cluster.workers[receiver].inbox.received == received {
     @traffic.repeated_terms += 1
   }

@@ -23,10 +23,15 @@ pub fn Token.is_conclusive(self) -> Bool {
   @unvisited == 0 and @sent == @received and @woken.is_empty() and @busy.is_empty()
 }
 
+// The most ticks for which a worker may hold a token.
+pub type HoldLimit = Int where 0 <= it <= 1_000_000
+
 pub type Station {
+  pub readonly hold_limit: HoldLimit?,
   pub readonly last_round: Size = 0,       // the latest round that has passed this worker
   pub readonly woken_after: Size? = none,  // what `last_round` was when its latest term came
-  pub readonly held: Token? = none,        // waiting for this worker to be idle
+  pub readonly held: Token? = none,        // waiting for this worker to be idle, or for the limit
+  pub readonly taken_at: Int = 0,          // when it took that token
   pub readonly outgoing: Token? = none,    // sent on, with no receipt yet
   resend_at: Int = 0,
 }
@@ -34,7 +39,7 @@ pub type Station {
   claim if @outgoing is some(token) { token.unvisited > 0 }
   claim if @woken_after is some(round) { round <= @last_round }
 
-pub fn Station.new() -> Station { Station {} }
+pub fn Station.new(hold_limit: HoldLimit? = none) -> Station { Station { hold_limit } }
 
 pub fn Station.note_term(edit self) { @woken_after = @last_round }
 
@@ -43,11 +48,21 @@ pub fn Station.was_woken_since(self, round: Size) -> Bool {
 }
 
 // Ignores a repeat, and a token that a newer one has overtaken.
-pub fn Station.hold(edit self, take token: Token) {
+pub fn Station.hold(edit self, take token: Token, now: Int) {
   require token.unvisited > 0
 
-  if token.round > (@held?.round else @last_round) { @held = token }
+  if token.round > (@held?.round else @last_round) {
+    @held = token
+    @taken_at = now
+  }
 }
+
+// The tick in which it has to give up the token that it holds, however busy its worker is.
+pub fn Station.pass_by(self) -> Int? {
+  if @held is none { none } else { @taken_at + (try @hold_limit) }
+}
+
+pub fn Station.must_pass(self, now: Int) -> Bool { @pass_by() is some(tick) and tick <= now }
 
 pub fn Station.lose_token(edit self) { @held = none }
 

@@ -1,14 +1,14 @@
 fn token_for_worker_2(round: Size, since: Size) -> Token { Token { round, since, unvisited: 3 } }
 
 fn Station.visit(edit self, round: Size, since: Size) -> Token? {
-  @hold(token_for_worker_2(round, since))
+  @hold(token_for_worker_2(round, since), 0)
   @stamp(0, 0, is_busy: false)
 }
 
 test "a token gathers counts and recent activity" {
   var station = Station()
   station.note_term()
-  station.hold(Token { round: 1, since: 0, unvisited: 3, sent: 5, received: 1, woken: [4] })
+  station.hold(Token { round: 1, since: 0, unvisited: 3, sent: 5, received: 1, woken: [4] }, 0)
   expect station.stamp(2, 3, is_busy: false)
     == Token { round: 1, since: 0, unvisited: 2, sent: 7, received: 4, woken: [4, 2] }
   expect station.stamp(2, 3, is_busy: false) is none
@@ -16,7 +16,7 @@ test "a token gathers counts and recent activity" {
 
 test "a busy worker says so on the token, and isn't counted as woken" {
   var station = Station()
-  station.hold(Token { round: 1, since: 0, unvisited: 3, busy: [4] })
+  station.hold(Token { round: 1, since: 0, unvisited: 3, busy: [4] }, 0)
   expect station.stamp(2, 3, is_busy: true)
     == Token { round: 1, since: 0, unvisited: 2, sent: 2, received: 3, busy: [4, 2] }
 }
@@ -38,8 +38,8 @@ test "a replaced token doesn't hide activity from its replacement" {
 
 test "repeated and overtaken tokens are ignored" {
   var station = Station()
-  station.hold(token_for_worker_2(3, 0))
-  station.hold(token_for_worker_2(2, 0))
+  station.hold(token_for_worker_2(3, 0), 0)
+  station.hold(token_for_worker_2(2, 0), 0)
   expect station.stamp(0, 0, is_busy: false)?.round == 3
   expect station.visit(each(2, 3), since: 0) is none
 }

@@ -5,7 +5,7 @@ import ./inbox { Inbox }
 import ./leader { Leader }
 import ./outbox { Outbox }
 import ./rewriting { Stage }
-import ./station { Station, Token }
+import ./station { HoldLimit, Station, Token }
 import ./steps { is_new, is_step, keeps_worth, may_send }
 import ./terms { Monomial, Polynomial, Term }
 
@@ -56,11 +56,17 @@ pub type Worker {
   }
 
 // `share` is the part of the formula that this worker is responsible for.
-pub fn Worker.new(id: Size, workers: Size, take share: Polynomial, timeout: Int) -> Worker {
+pub fn Worker.new(
+  id: Size,
+  workers: Size,
+  take share: Polynomial,
+  timeout: Int,
+  hold_limit: HoldLimit?,
+) -> Worker {
   require id < workers
   claim is_new(result, id, workers)
 
-  var station = Station()
+  var station = Station(hold_limit)
   if id == 0 {
     station.send(Token { round: 1, since: 0, unvisited: workers }, 0)
   }
@@ -96,7 +102,8 @@ pub fn Worker.next_duty(self, limit: Int) -> Int {
   if not @pending.is_empty() or (@station.held is not none and @is_idle()) { return 0 }
   resend = min(@station.next_try() else limit, @outbox.next_try() else limit)
   timeout = if @is_token_home() { limit } else { @leader?.deadline() else limit }
-  min(limit, min(resend, timeout))
+  pass = @station.pass_by() else limit
+  min(min(limit, pass), min(resend, timeout))
 }
 
 // Whether it's the leader, and the current round's token only waits for its own work.
@@ -105,7 +112,7 @@ fn Worker.is_token_home(self) -> Bool {
 }
 
 // Returns the receipt for a term or a token. A repeat gets one too, since the first may be lost.
-pub fn Worker.receive(edit self, take packet: Packet, stages: [Stage]) -> Packet? {
+pub fn Worker.receive(edit self, take packet: Packet, stages: [Stage], now: Int) -> Packet? {
   require packet.from < @ring_size(), @stage < stages.size
   claim is_step(old self, self, old packet)
   claim every goal: Goal {
@@ -158,7 +165,7 @@ pub fn Worker.receive(edit self, take packet: Packet, stages: [Stage]) -> Packet
     :token(token) => {
       round = token.round
       @catch_up(token.stage, stages)
-      @station.hold(token)
+      @station.hold(token, now)
       return Packet { from: @id, to: sender, body: :token_receipt(round) }
     }
     :term_receipt(number) => @outbox.confirm(sender, number)
@@ -240,13 +247,13 @@ fn Worker.hand_out(edit self, take parts: List<Term>, places: [Size]) {
   }
 }
 
-// An active worker keeps the token until it's idle.
+// An active worker keeps the token until it's idle, or has held it for as long as it may.
 pub fn Worker.pass_token(edit self, stages: [Stage], now: Int) {
   require @stage < stages.size
   claim is_step(old self, self, none)
   claim steps.keeps_to(stages.size, old self, self)
 
-  if not @is_idle() { return }
+  if not @is_idle() and not @station.must_pass(now) { return }
   token = @station.stamp(@outbox.sent, @inbox.received, is_busy: not @is_idle()) else return
   edit leader = @leader else {
     @station.send(token, now)

@@ -2,10 +2,10 @@ import ./helpers { term }
 import ./rewriting { Rule }
 import ./terms { Power }
 
-fn worker_with(id: Size, workers: Size, share: [Term]) -> Worker {
+fn worker_with(id: Size, workers: Size, share: [Term], hold_limit: HoldLimit? = none) -> Worker {
   var sum = Polynomial()
   for part in share { sum.add(part) }
-  Worker(id, workers, sum, timeout: 100)
+  Worker(id, workers, sum, timeout: 100, hold_limit: hold_limit)
 }
 
 fn stage_with(take rules: List<Rule>) -> Stage { Stage { rules, sources: [0], places: [0] } }
@@ -22,13 +22,13 @@ test "a repeated term gets another receipt, and changes nothing else" {
   var worker = worker_with(1, 2, [])
   packet = Packet { from: 0, to: 1, body: :term(0, term(5, [1]), 0) }
   for _ in 0..3 {
-    expect worker.receive(packet, stages(1)) == Packet { from: 1, to: 0, body: :term_receipt(0) }
+    expect worker.receive(packet, stages(1), 0) == Packet { from: 1, to: 0, body: :term_receipt(0) }
   }
 
   expect worker.pending.terms() == [term(5, [1])] and worker.inbox.received == 1
 
   worker.work(stage_with([]))
-  _ = worker.receive(packet, stages(1))
+  _ = worker.receive(packet, stages(1), 0)
   expect worker.is_idle() and worker.settled.terms() == [term(5, [1])]
 }
 
@@ -56,7 +56,7 @@ test "a worker that can't rewrite a term stays active" {
 
 test "an active worker keeps the token until it's idle" {
   var worker = worker_with(1, 2, [term(1, [1])])
-  _ = worker.receive(token_packet(Token { round: 1, since: 0, unvisited: 2 }), stages(1))
+  _ = worker.receive(token_packet(Token { round: 1, since: 0, unvisited: 2 }), stages(1), 0)
   worker.pass_token(stages(1), 0)
   expect worker.next_packet() is none
 
@@ -70,7 +70,11 @@ test "the leader starts a round that looks back to the last one that came home" 
   var worker = worker_with(0, 3, [])
   expect worker.next_packet() == token_packet(Token { round: 1, since: 0, unvisited: 3 })
 
-  _ = worker.receive(token_packet(Token { round: 1, since: 0, unvisited: 1, sent: 1 }), stages(1))
+  _ = worker.receive(
+    token_packet(Token { round: 1, since: 0, unvisited: 1, sent: 1 }),
+    stages(1),
+    0,
+  )
   worker.pass_token(stages(1), 9)
   expect worker.next_packet(9) == token_packet(Token { round: 2, since: 1, unvisited: 3 })
 
@@ -80,7 +84,7 @@ test "the leader starts a round that looks back to the last one that came home" 
 
 test "a busy leader doesn't replace the token in its hand, unless a crash loses it" {
   var worker = worker_with(0, 1, [term(1, [1])])
-  _ = worker.receive(worker.next_packet() else panic("round 1 has started"), stages(1))
+  _ = worker.receive(worker.next_packet() else panic("round 1 has started"), stages(1), 0)
   worker.check_timeout(500)
   expect worker.leader?.round() == 1
 
@@ -100,7 +104,7 @@ test "a leader that holds its token behind a full link waits only to resend" {
   while worker.next_packet() is not none {}
   expect worker.next_duty(5000) == 100  // Its token is overdue then.
 
-  _ = worker.receive(token_packet(Token { round: 1, since: 0, unvisited: 1 }), stages(1))
+  _ = worker.receive(token_packet(Token { round: 1, since: 0, unvisited: 1 }), stages(1), 0)
   expect not worker.is_idle() and worker.next_duty(5000) == 1000
 }
 
@@ -113,7 +117,7 @@ fn settled_worker(id: Size) -> Worker {
 
 test "the leader begins the next stage as it ends one, and sends its token at once" {
   var worker = settled_worker(0)
-  _ = worker.receive(token_packet(Token { round: 1, since: 0, unvisited: 1 }), stages(2))
+  _ = worker.receive(token_packet(Token { round: 1, since: 0, unvisited: 1 }), stages(2), 0)
   worker.pass_token(stages(2), 9)
   expect worker.stage == 1 and not worker.has_announced()
   expect worker.pending.terms() == [term(3, [1])] and worker.settled.is_empty()
@@ -123,7 +127,7 @@ test "the leader begins the next stage as it ends one, and sends its token at on
 test "a token begins its stage once, and that neither counts a term nor wakes the worker" {
   var worker = settled_worker(1)
   packet = token_packet(Token { round: 2, since: 1, unvisited: 2, stage: 1 })
-  _ = worker.receive(packet, stages(2))
+  _ = worker.receive(packet, stages(2), 0)
   expect worker.stage == 1 and worker.pending.terms() == [term(3, [1])]
   expect worker.inbox.received == 0 and worker.station.woken_after is none
 
@@ -131,18 +135,85 @@ test "a token begins its stage once, and that neither counts a term nor wakes th
   _ = worker.receive(
     each(packet, token_packet(Token { round: 1, since: 0, unvisited: 2 })),
     stages(2),
+    0,
   )
   expect worker.stage == 1 and worker.is_idle() and worker.settled.terms() == [term(3, [1])]
 }
 
 test "a new term begins its stage, and one that's resent from the stage before doesn't" {
   var worker = settled_worker(1)
-  _ = worker.receive(Packet { from: 0, to: 1, body: :term(0, term(4, [1]), 0) }, stages(2))
+  _ = worker.receive(Packet { from: 0, to: 1, body: :term(0, term(4, [1]), 0) }, stages(2), 0)
   worker.work(stage_with([]))
 
-  _ = worker.receive(Packet { from: 0, to: 1, body: :term(0, term(4, [1]), 1) }, stages(2))
+  _ = worker.receive(Packet { from: 0, to: 1, body: :term(0, term(4, [1]), 1) }, stages(2), 0)
   expect worker.stage == 0 and worker.is_idle()
 
-  _ = worker.receive(Packet { from: 0, to: 1, body: :term(1, term(10, [1]), 1) }, stages(2))
+  _ = worker.receive(Packet { from: 0, to: 1, body: :term(1, term(10, [1]), 1) }, stages(2), 0)
   expect worker.stage == 1 and worker.pending.terms() == [term(17, [1])]
+}
+
+// A worker of two with a term that it never gets around to.
+fn busy_worker(id: Size, hold_limit: HoldLimit) -> Worker {
+  worker_with(id, 2, [term(1, [1])], hold_limit)
+}
+
+fn Worker.receive_token(edit self, round: Size, now: Int) {
+  _ = @receive(token_packet(Token { round, since: 0, unvisited: @id + 1 }), stages(1), now)
+}
+
+// The tick in which it gives up its token, if it does no work from tick `from` on.
+fn Worker.tick_of_passing(edit self, from: Int) -> Int? {
+  for now in from..100 {
+    @pass_token(stages(1), now)
+    if @station.held is none { return now }
+  }
+
+  none
+}
+
+test "a busy worker passes the token on at its limit, and keeps its work" {
+  limit = each(0, 1, 7)
+  var worker = busy_worker(1, limit)
+  worker.receive_token(round: 1, now: 10)
+  expect worker.tick_of_passing(from: 10) == 10 + limit
+  expect worker.next_packet(10 + limit)?.body
+    == :token(Token { round: 1, since: 0, unvisited: 1, busy: [1] })
+  expect worker.pending.terms() == [term(1, [1])]
+}
+
+test "a worker that's idle doesn't wait for its limit" {
+  var worker = busy_worker(1, 7)
+  worker.receive_token(round: 1, now: 10)
+  worker.work(stage_with([]))
+  expect worker.tick_of_passing(from: 10) == 10
+  expect worker.station.outgoing?.busy == []
+}
+
+test "a repeat doesn't restart the ticks, but a newer token or a copy after a crash does" {
+  (round, is_lost, tick) = each((1, false, 17), (2, false, 17), (3, false, 21), (2, true, 21))
+  var worker = busy_worker(1, 7)
+  worker.receive_token(round: 2, now: 10)
+  if is_lost { worker.crash() }
+  worker.receive_token(round, now: 14)
+  expect worker.tick_of_passing(from: 14) == tick
+}
+
+test "a busy leader starts a new round at its limit, and ends no stage" {
+  var worker = busy_worker(0, 7)
+  worker.receive_token(round: 1, now: 10)
+  worker.pass_token(stages(each(1, 2)), 17)
+  expect worker.stage == 0 and not worker.has_announced()
+  expect worker.next_packet(17) == token_packet(Token { round: 2, since: 1, unvisited: 2 })
+}
+
+test "a worker that holds the token behind a full link has a duty at its limit" {
+  parts = List.filled_by(300, power => term(1, [0, Power(power)]))
+  var worker = worker_with(0, 2, [term(1, [1, 0])], hold_limit: 7)
+  while not worker.pending.is_empty() {
+    worker.work(stage_with([Rule { pattern: [1, 0], replacement: parts }]))
+  }
+
+  while worker.next_packet() is not none {}
+  worker.receive_token(round: 1, now: 10)
+  expect not worker.is_idle() and worker.next_duty(5000) == 17
 }
