@@ -4,7 +4,10 @@
 import ./simulation { Conditions, Simulation }
 
 // A worker's counts as a round passed it. Nothing changes them in the rest of that tick.
-data Visit { sent: Int = 0, received: Int = 0 }
+data Visit { sent: Int = 0, received: Int = 0, is_busy: Bool = false }
+
+// A token that a worker has in its hands, and the tick in which it arrived.
+data Holding { round: Int, from: Int }
 
 // `since` is the last round that had come home when this one began.
 data Lap {
@@ -37,7 +40,8 @@ type Onlooker {
   starts: List<Start>,
   told: List<Int>,  // the latest stage that each worker has heard of
   patience: Int,
-  visits: Map<(Int, Int), Visit>,  // by worker and round, where round 0 is the start
+  visits: Map<(Int, Int), Visit>,       // by worker and round, where round 0 is the start
+  holdings: Map<Int, Holding> = Map(),  // by worker
   laps: List<Lap> = [Lap { since: 0, from: 0 }],
   dropped_by: Int? = none,  // who went down with the current token, if nobody has had it since
   returns: Map<Int, Int> = Map(),  // when each replaced token first got home, by round
@@ -69,7 +73,8 @@ fn Onlooker.watch_tick(edit self, edit run: Simulation) {
   if holder(run, round) is some(worker) and @is_down(worker, tick) { @dropped_by = worker }
 
   head = run.cluster.workers[0].station
-  homeward = homeward_tokens(run)
+  tokens = tokens_on_wire(run)
+  passed_before = run.cluster.workers.map(member => Int(member.station.last_round))
   receipts = homeward_receipts(run, round)
   stage = @starts.size - 1
   news = news_of_stage(run, @starts[stage])
@@ -78,20 +83,26 @@ fn Onlooker.watch_tick(edit self, edit run: Simulation) {
     if not run.cluster.wire.has(id) and not @is_down(worker, tick) { @told[worker] = stage }
   }
 
-  if not @is_down(0, tick) {
-    var newest = head.held?.round else head.last_round
-    for (id, arrived) in homeward {
-      if run.cluster.wire.has(id) or arrived <= newest { continue }
-      newest = arrived
-      if arrived < round and not @returns.has(arrived) { @returns[arrived] = tick }
-    }
+  @holdings = @holdings.filter((worker, _) => not @is_down(worker, tick))
+  for (id, worker, arrived) in tokens {
+    if run.cluster.wire.has(id) or @is_down(worker, tick) { continue }
+    if arrived <= (@holdings.get(worker)?.round else passed_before[worker]) { continue }
+    @holdings[worker] = Holding { round: arrived, from: tick }
+    if worker == 0 and arrived < round and not @returns.has(arrived) { @returns[arrived] = tick }
   }
 
   for worker, member in run.cluster.workers {
     passed = Int(member.station.last_round)
+    is_busy = not (member.is_idle() or member.stage > stage)
+    expect passed == (@release(worker, is_busy, tick) else passed_before[worker])
+    expect member.station.held?.round == @holdings.get(worker)?.round
     if @visits.has((worker, passed)) { continue }
-    expect (member.is_idle() or member.stage > stage) and not @is_down(worker, tick)
-    @visits[(worker, passed)] = Visit { sent: member.outbox.sent, received: member.inbox.received }
+    expect (not is_busy or @conditions.hold_limit is not none) and not @is_down(worker, tick)
+    @visits[(worker, passed)] = Visit {
+      sent: member.outbox.sent,
+      received: member.inbox.received,
+      is_busy,
+    }
 
     if passed == round { @dropped_by = none }
   }
@@ -126,6 +137,13 @@ fn Onlooker.watch_tick(edit self, edit run: Simulation) {
   @laps[@laps.size - 1].places.push(place)
 }
 
+// The round whose token a worker has to pass on in this tick, if any.
+fn Onlooker.release(edit self, worker: Int, is_busy: Bool, tick: Int) -> Int? {
+  ticks = tick - (try @holdings.get(worker)).from
+  if is_busy and ticks != @conditions.hold_limit { return none }
+  @holdings.swap_remove(worker)?.round
+}
+
 fn Onlooker.start_lap(edit self, tick: Int) {
   var since = @laps.size
   while not @visits.has((0, since)) { since -= 1 }
@@ -148,12 +166,12 @@ fn news_of_stage(run: Simulation, start: Start) -> List<(Size, Size)> {
   })
 }
 
-// The id and the round of each token that's on the wire to worker 0. Those that arrive in the same
-// tick do so in this order.
-fn homeward_tokens(run: Simulation) -> List<(Size, Size)> {
+// The id, the receiver and the round of each token that's on the wire. Those that arrive in the
+// same tick do so in this order.
+fn tokens_on_wire(run: Simulation) -> List<(Size, Size, Size)> {
   run.cluster.wire
     .filter_map((id, packet) => {
-      if packet.to == 0 and packet.body is :token(token) { (id, token.round) } else { none }
+      if packet.body is :token(token) { (id, packet.to, token.round) } else { none }
     })
     .sorted()
 }
@@ -226,6 +244,11 @@ fn Onlooker.doubts(self, round: Int) -> List<Text> {
   when = if since == 0 { "since the start" } else { "since round {since}" }
   if woken.size == 1 { doubts.push("worker {woken[0]} was woken {when}") }
   if woken.size > 1 { doubts.push("workers {woken.join(", ")} were woken {when}") }
+  if not doubts.is_empty() { return doubts }
+
+  busy = @everyone().filter(worker => @visits[(worker, round)].is_busy).map(worker => "{worker}")
+  if busy.size == 1 { doubts.push("worker {busy[0]} was still busy") }
+  if busy.size > 1 { doubts.push("workers {busy.join(", ")} were still busy") }
   doubts
 }
 

@@ -150,3 +150,40 @@ test "busy workers are named only if there's no other doubt" {
   expect doubts(Token { ..token, sent: 1 }, 0) == ["counted 1 term sent but 0 received"]
   expect doubts(Token { ..token, woken: [1] }, 0) == ["worker 1 was woken since round 1"]
 }
+
+// No term is ever sent here, so only a busy worker can make a round inconclusive.
+const own_terms = "symbols a\nformula {List.filled_by(100, n => "a^{n}").join(" + ")}\nthen"
+
+test "with a limit on holding, each token is passed on just when it's due, and truly reported" {
+  set_time_limit(120s)
+  var lines = List<Text>()
+  for seed in 0..10_000 {
+    var rng = random.new(u64(seed))
+    var conditions = random_conditions(edit rng, u64(seed))
+    conditions.hold_limit = rng.below(rng.between(1, 40))
+    given = match rng.below(3) {
+      0 => model.random_calculation(edit rng).given
+      1 => problem.parse(there_and_back)
+      else => problem.parse(own_terms)
+    }
+
+    if rng.below(2) == 0 { postpone_outages(edit conditions, given) }
+    lines.append(checked_run(given, conditions, edit rng))
+  }
+
+  all_kinds = kinds + ["was still busy", "were still busy"]
+  expect all_kinds.filter(kind => lines.count(line => line.contains(kind)) < 100) == []
+}
+
+// A worker that only waits for room on a link has nothing else to do in the tick of its limit.
+test "a limit on holding isn't skipped over while links are full" {
+  terms = List.filled_by(400, n => "a b^{n}").join(" + ")
+  given = problem.parse("symbols a b\nrule a -> 2 b - 1\nformula {terms}")
+  seed = u64(each(0..4))
+  var rng = random.new(seed)
+  _ = checked_run(
+    given,
+    Conditions { workers: 2, seed, max_delay: 1000, hold_limit: 300 },
+    edit rng,
+  )
+}

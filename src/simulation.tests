@@ -4,6 +4,7 @@ import ./rewriting
 type FewWorkers = Int where 1 <= it <= 6
 type ShortDelay = u32 where 1 <= it <= 12
 type ShortTimeout = u32 where 1 <= it <= 100
+type ShortHold = Int where 0 <= it <= 10
 
 fn run_to_end(text: Str, conditions: Conditions) -> Simulation {
   var simulation = Simulation(problem.parse(text), conditions)
@@ -73,6 +74,39 @@ test "under any faults, stages give the answer of running each alone, and no ter
       expect rewriting.owner(powers, [0, 1, 2], workers) == member.id
     }
   }
+}
+
+test "under any faults, a limit on holding the token leaves the answer alone" (
+  seed: u64,
+  workers: FewWorkers,
+  loss: LossPercent,
+  duplicates: Percent,
+  max_delay: ShortDelay,
+  timeout: ShortTimeout?,
+  hold_limit: ShortHold,
+  down: [(u8, u8, u8); 2],
+) {
+  var rng = random.new(seed)
+  model.Calculation { given, answer } = model.random_calculation(edit rng)
+  outages = down.map(((worker, from, ticks)) => {
+    Outage { worker: worker % workers, from, until: Int(from) + ticks + 1 }
+  })
+
+  conditions = Conditions {
+    workers,
+    seed,
+    loss,
+    duplicates,
+    max_delay,
+    outages,
+    timeout,
+    hold_limit,
+  }
+
+  var simulation = Simulation(given, conditions)
+  simulation.run(max_ticks: 1_000_000 * given.stages.size)
+  expect simulation.cluster.leader().announcement is not none
+  expect simulation.cluster.settled() == answer
 }
 
 // Outages are measured in delays, since a packet that's resent throughout one is real work.

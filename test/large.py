@@ -53,3 +53,10 @@ check(10, "--workers 1000 --loss 20 --duplicates 100", UNDO, {"a^10": 1})
 
 # There may be any number of stages.
 check(2, "--loss 20 --duplicates 20", "then symbols c a e b d\nthen symbols a b c d e\n" * 50_000)
+
+# Busy workers pass the token on, through thousands of rounds and through long waits for a link.
+check(40, "--hold 0 --delay 1")
+check(30, "--hold 0 --workers 1 --delay 1")
+check(30, "--hold 1000000 --delay 4294967295 --timeout 1")
+check(20, "--hold 0 --workers 1000 --loss 20 --duplicates 100")
+check(20, "--hold 3 --workers 16 --loss 20 --duplicates 20 --down 1 50 5000", UNDO, {"a^20": 1})
