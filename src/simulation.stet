@@ -112,7 +112,9 @@ pub fn Simulation.tick(edit self) {
   for worker in 0..@conditions.workers {
     if @is_down(worker, @now) { continue }
     _ = @cluster.act(worker, :work, @now)
-    _ = @cluster.act(worker, :pass_token, @now)
+    if @cluster.workers[worker].station.held is not none {
+      _ = @cluster.act(worker, :pass_token, @now)
+    }
   }
 
   if not @is_down(0, @now) { @check_timeout() }
@@ -175,8 +177,9 @@ fn Simulation.deliver_arrivals(edit self) {
 }
 
 fn Simulation.deliver(edit self, id: PacketId) {
-  receiver = @cluster.wire[id].to
-  is_term = @cluster.wire[id].body is :term(_, _, _)
+  packet = @cluster.wire[id]
+  receiver = packet.to
+  is_term = packet.body is :term(_, _, _)
   received = @cluster.workers[receiver].inbox.received
   if @cluster.deliver(id, @now) is some(receipt) { @carry(receipt) }
   if is_term and @cluster.workers[receiver].inbox.received == received {
