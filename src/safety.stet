@@ -138,6 +138,7 @@ spec fn is_up_to_date(token: Token, workers: [Worker]) -> Bool {
 spec fn is_bound_to_fail(token: Token, workers: [Worker]) -> Bool {
   token.unvisited <= workers.size
     and (not token.woken.is_empty()
+      or not token.busy.is_empty()
       or (any at in 0..token.unvisited { workers[at].station.was_woken_since(token.since) })
       or final_balance(token, workers) > 0)
 }

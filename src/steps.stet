@@ -127,6 +127,7 @@ pub spec fn ends_stage(before: Worker, after: Worker) -> Bool {
     and held.round == current_round(before)
     and held.sent - held.received + balance(before) == 0
     and held.woken.is_empty()
+    and held.busy.is_empty()
     and not before.station.was_woken_since(held.since)
     and after.station.last_round == held.round
     and after.stage == before.stage + 1
@@ -186,13 +187,14 @@ pub spec fn is_fresh(token: Token, head: Worker) -> Bool {
 }
 
 pub spec fn is_stamped(held: Token, token: Token, member: Worker) -> Bool {
-  member.is_idle()
+  (member.is_idle() or member.station.hold_limit is not none)
     and member.station.last_round == token.round == held.round
     and token.since == held.since
     and token.stage == held.stage
     and member.stage >= held.stage
     and token.unvisited == held.unvisited - 1
     and token.sent - token.received == held.sent - held.received + balance(member)
+    and (if token.busy.is_empty() { held.busy.is_empty() and member.is_idle() })
     and if token.woken.is_empty() {
       held.woken.is_empty() and not member.station.was_woken_since(held.since)
     }
