@@ -58,6 +58,9 @@ pub fn Cluster.new(
 ) -> Cluster {
   require size >= 1, stages.size >= 1
   claim result.stages == old stages and result.formula == formula
+  claim result.workers.size == size and every member in result.workers {
+    member.station.hold_limit == hold_limit and member.station.held is none
+  }
 
   var shares = List.filled(size, Polynomial())
   for at, term in formula {
@@ -72,6 +75,7 @@ pub fn Cluster.new(
   for id in 0..size {
     invariant workers.size == id and every at, member in workers { steps.is_new(member, at, size) }
     invariant every at, member in workers { identical(member.pending, shares[at]) }
+    invariant every member in workers { member.station.hold_limit == hold_limit }
 
     workers.push(Worker(id, size, shares[id], timeout, hold_limit))
   }
@@ -108,6 +112,10 @@ pub fn Cluster.leader(self) -> read Leader {
 // Returns the packet that the worker puts on the wire, if any.
 pub fn Cluster.act(edit self, at: Size, action: Action, now: Int) -> PacketId? {
   require at < @workers.size
+  claim @workers.size == old @workers.size
+    and every id, member in @workers { steps.keeps_clock((old @workers)[id], member) }
+  claim if action is :pass_token { steps.may_hold_until(@workers[at], now + 1) }
+  claim if action is :crash { @workers[at].station.held is none }
 
   spec before = @workers
   sent = @workers[at].act(action, @stages, now) catch e {
@@ -137,6 +145,12 @@ pub fn Cluster.deliver(edit self, id: PacketId, now: Int) -> PacketId? {
   // Nothing that's left over from an earlier stage changes its receiver.
   claim if (old @wire).get(id) is some(leftover) and safety.is_left_over(leftover, old @workers) {
     steps.is_unmoved((old @workers)[leftover.to], @workers[leftover.to])
+  }
+
+  // Only its receiver can take a token.
+  claim @workers.size == old @workers.size and every at, member in @workers {
+    steps.keeps_clock((old @workers)[at], member)
+      or ((old @wire).get(id)?.to == at and steps.starts_clock((old @workers)[at], member, now))
   }
 
   packet = @wire.swap_remove(id) else panic("the packet is on the wire")

@@ -4,6 +4,7 @@ import ./cluster { Cluster, PacketId }
 import ./journey { Journey, Summary, Whereabouts }
 import ./problem { Problem }
 import ./station { HoldLimit }
+import ./steps
 
 // Every pair of workers has its own counts, so memory grows with the square of this.
 pub type WorkerCount = Int where 1 <= it <= 1000
@@ -48,9 +49,38 @@ pub type Simulation {
   claim every method {
     @cluster.stages == old @cluster.stages and @cluster.formula == old @cluster.formula
   }
+  claim every method { @conditions == old @conditions }
+  claim @now >= 0 and @cluster.workers.size == @conditions.workers
+
+  // No worker holds a token for longer than the limit.
+  claim all_may_hold_until(@cluster, @now)
+  claim every member in @cluster.workers {
+    member.station.hold_limit == @conditions.hold_limit
+      and if member.station.held is not none { member.station.taken_at <= @now }
+  }
+
+  // One that's down couldn't pass a token on, so it has none once its outage has begun.
+  claim every outage in @conditions.outages {
+    if outage.from < @now < outage.until { not is_holding(@cluster, outage.worker) }
+  }
+
+spec fn all_may_hold_until(cluster: Cluster, tick: Int) -> Bool {
+  every member in cluster.workers { steps.may_hold_until(member, tick) }
+}
+
+spec fn Simulation.holders_are_up(self) -> Bool {
+  every outage in @conditions.outages {
+    if outage.from <= @now < outage.until { not is_holding(@cluster, outage.worker) }
+  }
+}
+
+spec fn is_holding(cluster: Cluster, worker: Int) -> Bool {
+  0 <= worker < cluster.workers.size and cluster.workers[worker].station.held is not none
+}
 
 pub fn Simulation.new(given: Problem, take conditions: Conditions) -> Simulation {
   claim result.cluster.stages == given.stages and result.cluster.formula == given.formula
+  claim result.conditions == old conditions
 
   slowest_lap = conditions.workers * conditions.max_delay
   Simulation {
@@ -83,13 +113,21 @@ pub fn Simulation.run(edit self, max_ticks: Int? = none) {
 
 // The first tick from now on in which anything can happen, or else `limit`.
 fn Simulation.next_event(self, limit: Int) -> Int {
+  claim result >= @now and all_may_hold_until(@cluster, result)
+  claim every outage in @conditions.outages { outage.from < @now or result <= outage.from }
+
   var next = min(limit, @arrivals.peek()?.0 else limit)
-  for outage in @conditions.outages {
+  for at, outage in @conditions.outages {
+    invariant every seen in @conditions.outages[..at] { seen.from < @now or next <= seen.from }
+
     if outage.from >= @now { next = min(next, outage.from) }
     if outage.until >= @now { next = min(next, outage.until) }
   }
 
-  for member in @cluster.workers {
+  for at, member in @cluster.workers {
+    invariant every outage in @conditions.outages { outage.from < @now or next <= outage.from }
+    invariant every seen in @cluster.workers[..at] { steps.may_hold_until(seen, next) }
+
     if next <= @now { break }
     if not @is_down(member.id, @now) { next = member.next_duty(next) }
   }
@@ -102,14 +140,20 @@ fn Simulation.next_event(self, limit: Int) -> Int {
 pub fn Simulation.tick(edit self) {
   require @cluster.leader().announcement is none
 
-  for worker in @conditions.outages
-      .filter(outage => outage.from == @now)
-      .map(outage => outage.worker) {
+  going_down =
+    @conditions.outages.filter(outage => outage.from == @now).map(outage => outage.worker)
+  for at, worker in going_down {
+    invariant every crashed in going_down[..at] { not is_holding(@cluster, crashed) }
+
     @crash(worker)
   }
 
+  prove @holders_are_up()
   @deliver_arrivals()
   for worker in 0..@conditions.workers {
+    invariant @holders_are_up()
+    invariant every at in 0..worker { steps.may_hold_until(@cluster.workers[at], @now + 1) }
+
     if @is_down(worker, @now) { continue }
     _ = @cluster.act(worker, :work, @now)
     if @cluster.workers[worker].station.held is not none {
@@ -122,8 +166,16 @@ pub fn Simulation.tick(edit self) {
   // A receipt that isn't lost is back by then, so nothing is resent without cause.
   resend_at = @now + 2 * Int(@conditions.max_delay)
   for worker in 0..@conditions.workers {
+    invariant @holders_are_up()
+    invariant all_may_hold_until(@cluster, @now + 1)
+
     if @is_down(worker, @now) { continue }
-    while @cluster.act(worker, :transmit(resend_at), @now) is some(id) { @carry(id) }
+    while @cluster.act(worker, :transmit(resend_at), @now) is some(id) {
+      invariant @holders_are_up()
+      invariant all_may_hold_until(@cluster, @now + 1)
+
+      @carry(id)
+    }
   }
 
   if @cluster.leader().announcement is none { @follow_token() }
@@ -170,6 +222,9 @@ fn Simulation.schedule(edit self, id: PacketId) {
 }
 
 fn Simulation.deliver_arrivals(edit self) {
+  proved require @holders_are_up()
+  claim @holders_are_up()
+
   while @arrivals.peek() is some(next) and next.0 <= @now {
     (_, id) = @arrivals.pop((a, b) => a < b) else panic("it has a first item")
     if @is_down(@cluster.wire[id].to, @now) { @lose(id) } else { @deliver(id) }
@@ -177,6 +232,10 @@ fn Simulation.deliver_arrivals(edit self) {
 }
 
 fn Simulation.deliver(edit self, id: PacketId) {
+  proved require @holders_are_up()
+  proved require @cluster.wire.get(id) is some(arrived) and not @is_down(arrived.to, @now)
+  claim @holders_are_up()
+
   packet = @cluster.wire[id]
   receiver = packet.to
   is_term = packet.body is :term(_, _, _)

@@ -177,6 +177,28 @@ pub spec fn keeps_tokens(before: Worker, after: Worker, incoming: Packet?) -> Bo
     }
 }
 
+// It takes no token, and doesn't restart the ticks of one that it goes on holding.
+pub spec fn keeps_clock(before: Worker, after: Worker) -> Bool {
+  after.station.hold_limit == before.station.hold_limit
+    and after.station.taken_at == before.station.taken_at
+    and (after.station.held is none or after.station.held?.round == before.station.held?.round)
+}
+
+// It takes a token that's newer than any that it held, and counts its ticks from `now`.
+pub spec fn starts_clock(before: Worker, after: Worker, now: Int) -> Bool {
+  after.station.hold_limit == before.station.hold_limit
+    and after.station.taken_at == now
+    and after.station.held is some(token)
+    and token.round > (before.station.held?.round else before.station.last_round)
+}
+
+// If it holds a token, passing that on in this tick would be soon enough.
+pub spec fn may_hold_until(member: Worker, tick: Int) -> Bool {
+  if member.station.held is not none and member.station.hold_limit is some(ticks) {
+    tick <= member.station.taken_at + ticks
+  }
+}
+
 pub spec fn is_fresh(token: Token, head: Worker) -> Bool {
   head.id == 0
     and token.round == current_round(head)

@@ -65,6 +65,7 @@ pub fn Worker.new(
 ) -> Worker {
   require id < workers
   claim is_new(result, id, workers)
+  claim result.station.hold_limit == hold_limit
 
   var station = Station(hold_limit)
   if id == 0 {
@@ -99,6 +100,8 @@ pub fn Worker.has_announced(self) -> Bool {
 // Unless a packet reaches it, it has nothing to do before this tick, which is `limit` at the
 // latest.
 pub fn Worker.next_duty(self, limit: Int) -> Int {
+  claim result == 0 or (result <= limit and steps.may_hold_until(self, result))
+
   if not @pending.is_empty() or (@station.held is not none and @is_idle()) { return 0 }
   resend = min(@station.next_try() else limit, @outbox.next_try() else limit)
   timeout = if @is_token_home() { limit } else { @leader?.deadline() else limit }
@@ -121,6 +124,7 @@ pub fn Worker.receive(edit self, take packet: Packet, stages: [Stage], now: Int)
 
   claim if result is some(receipt) { may_send(self, receipt) }
   claim identical(@leader, old @leader)
+  claim steps.keeps_clock(old self, self) or steps.starts_clock(old self, self, now)
 
   // A term is counted and added on its first arrival, and a repeat changes neither.
   claim if @stage == old @stage { identical(@settled, old @settled) }
@@ -198,6 +202,9 @@ pub fn Worker.act(edit self, action: Action, stages: [Stage], now: Int) -> Packe
 
   claim if succeeds and result is some(packet) { may_send(self, packet) }
   claim steps.keeps_to(stages.size, old self, self)
+  claim steps.keeps_clock(old self, self)
+  claim if action is :pass_token { steps.may_hold_until(self, now + 1) }
+  claim if action is :crash { @station.held is none }
 
   match action {
     :work => @work(stages[@stage])
