@@ -117,9 +117,7 @@ fn Simulation.next_event(self, limit: Int) -> Int {
   claim every outage in @conditions.outages { outage.from < @now or result <= outage.from }
 
   var next = min(limit, @arrivals.peek()?.0 else limit)
-  for at, outage in @conditions.outages {
-    invariant every seen in @conditions.outages[..at] { seen.from < @now or next <= seen.from }
-
+  for outage in @conditions.outages {
     if outage.from >= @now { next = min(next, outage.from) }
     if outage.until >= @now { next = min(next, outage.until) }
   }
