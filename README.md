@@ -201,7 +201,8 @@ checked on every rewrite. So is that the term and the rule have the same number 
 - Ticks in which nothing happens are skipped, but every worker is simulated in each of the others.
   With 1,000 workers and `--loss 99`, one round takes about half a minute.
 - Packets for a worker that's down are resent throughout its outage, so `--down 1 0 100000000` takes
-  about a second, and the longest outage about a minute.
+  about 8 seconds on the first example above, and the longest outage about 5 minutes. It takes longer
+  the more packets are waiting for that worker.
 - On a big ring with long delays, like terms seldom meet before they're rewritten. Expanding the
   20th power of four terms takes 0.1 seconds with `--delay 1000`, but about 12 with 100 workers,
   and far longer with 1,000.
