@@ -40,6 +40,7 @@ Network: 157 packets sent, 8 duplicated, 59 lost; 8 repeated terms ignored
 | `--duplicates PERCENT` | 0 | The chance that a packet arrives twice |
 | `--down WORKER FROM UNTIL` | | Takes a worker down between two ticks. It loses the token if it holds it. Can be repeated |
 | `--timeout TICKS` | 4 × workers × delay | When a token is replaced. It doubles after each timeout |
+| `--hold TICKS` | no limit | The longest that a busy worker holds the token, from 0 to 1,000,000 |
 | `--seed N` | 1 | The same seed gives the same run |
 | `--max-ticks N` | | Stops then, with no coefficients, if completion hasn't been announced |
 
@@ -48,6 +49,25 @@ of that round's ticks in another place, the line adds the place with the most, a
 
 It exits with 0 once completion is announced, 1 if the run ended without that, 2 for bad input or
 options, 3 if the output couldn't be written, and 141 if its reader went away.
+
+### Watching a long job
+
+A busy worker normally holds the token, so a long job's rounds just time out. With `--hold`, a worker
+that takes the token at tick t passes it on by tick t + TICKS, with its counts as they stand, and goes
+on working. That includes worker 0, and every stage. A repeat of the token doesn't restart those
+ticks, and a newer token that takes its place starts its own.
+
+    printf 'symbols x a b c d\nrule x -> a + b + c + d\nformula x^20\n' | tmp/main --hold 10
+
+```text
+Round 1, ticks 0-52: inconclusive: counted 368 terms sent but 332 received; workers 0, 1, 2, 3 were woken since the start
+Round 2, ticks 52-102: inconclusive: counted 957 terms sent but 936 received; workers 0, 1, 2, 3 were woken since round 1
+...
+Round 56, ticks 2735-2748: finished: 26,638 terms sent and received, and nobody was woken
+```
+
+A token that a busy worker passed on can't end a stage. If its counts match and nobody was woken, its
+round reads `inconclusive: worker 1 was still busy`.
 
 ## Writing a problem
 
@@ -108,9 +128,9 @@ printed, in that stage's order. A run that's stopped first prints none, and name
 ## How it works
 
 Worker 0 sends the token to the last worker, and it comes back through all the others. A worker
-passes it on only when it's idle, adding how many terms it has sent and received, and whether it has
-been *woken*, which means that a new term has reached it. Worker 0 announces completion if the counts
-match and nobody was woken.
+passes it on when it's idle, or when `--hold` makes it. It adds how many terms it has sent and
+received, whether it's still busy, and whether it has been *woken*, which means that a new term has
+reached it. Worker 0 announces completion if the counts match and nobody was woken or busy.
 
 Terms and tokens are resent until a receipt comes back over the same link. Terms are numbered, so
 repeats are ignored. A token that's overdue is replaced, though the old one may still be traveling.
@@ -141,7 +161,8 @@ where a token spends its ticks.
 ## What's proved
 
 These hold for any number of workers, any order of their steps, and any loss, duplication, delay or
-outage. They don't say that a run ends, or that it can't panic or run out of memory.
+outage, with or without `--hold`. They don't say that a run ends, or that it can't panic or run out
+of memory.
 
 - Once completion is announced, the workers' coefficients are exactly those that you'd get by
   rewriting each term on its own to the end, and then adding up, and doing the same for each later
@@ -163,6 +184,9 @@ outage. They don't say that a run ends, or that it can't panic or run out of mem
   Resending a term doesn't count it again.
 - Only the current round's token can end a stage. A timeout that replaces a token also ends its
   round, and worker 0 never goes back to an earlier one.
+- Given a limit on holding, no worker holds a token for more than that many ticks at a stretch, even
+  where ticks are skipped. Only taking a newer token, or one after it has none, restarts its ticks.
+  With no limit, a worker passes the token on only when it's idle.
 - A term that was sent stays on its sender's schedule for resending until it has arrived. A link
   never has more unconfirmed terms than its limit, and others wait only while it's full.
 - The report has no table of coefficients unless completion was announced.
@@ -181,6 +205,8 @@ outage. They don't say that a run ends, or that it can't panic or run out of mem
   The same runs check that skipping the ticks in which nothing happens changes nothing.
 - That a round's counts cover its own stage alone, the tick in which each worker begins a stage, and
   which stage a stopped run names. The onlooker watches 5,000 more runs, of two to four stages.
+- That `--hold` sets the limit, that a busy worker passes the token no sooner than it has to, and
+  which workers a round calls still busy. The onlooker watches another 10,000 runs with a limit.
 - That a link's limit is 64.
 - That each term goes to the worker that's responsible for it, which is the same in every stage. The
   answer doesn't depend on that.
@@ -203,11 +229,13 @@ checked on every rewrite. So is that the term and the rule have the same number 
 - Packets for a worker that's down are resent throughout its outage, so `--down 1 0 100000000` takes
   about 8 seconds on the first example above, and the longest outage about 5 minutes. It takes longer
   the more packets are waiting for that worker.
+- Every round is kept and printed, and a short `--hold` makes many. With `--workers 1 --delay 1
+  --hold 0`, a million terms that are each rewritten once make 2 million rounds, and 160 MB of output.
 - On a big ring with long delays, like terms seldom meet before they're rewritten. Expanding the
   20th power of four terms takes 0.1 seconds with `--delay 1000`, but about 12 with 100 workers,
   and far longer with 1,000.
 - Every term stores a power for every symbol, so a sum of 8,000 different symbols takes 2 GB.
 - Each stage takes at least one round, and looks at every term again. A million stages with two terms
-  take about 3 seconds and 550 MB. Each stores its order, so 8,000 stages of 8,000 symbols take 2 GB.
+  take about 3 seconds and 570 MB. Each stores its order, so 8,000 stages of 8,000 symbols take 2 GB.
 - Every coefficient is padded to the longest, so one of 20,000 digits among 20,000 terms makes
   400 MB of output.
