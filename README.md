@@ -185,8 +185,8 @@ of memory.
 - Only the current round's token can end a stage. A timeout that replaces a token also ends its
   round, and worker 0 never goes back to an earlier one.
 - Given a limit on holding, no worker holds a token for more than that many ticks at a stretch, even
-  where ticks are skipped. Only taking a newer token, or one after it has none, restarts its ticks.
-  With no limit, a worker passes the token on only when it's idle.
+  where ticks are skipped. A repeat of the token that it holds doesn't restart them. With no limit, a
+  worker passes the token on only when it's idle.
 - A term that was sent stays on its sender's schedule for resending until it has arrived. A link
   never has more unconfirmed terms than its limit, and others wait only while it's full.
 - The report has no table of coefficients unless completion was announced.

@@ -10,16 +10,16 @@ import ./station { HoldLimit }
 
 // Simplifies a formula on simulated workers, and uses Safra's token to tell when they've finished.
 data Options {
-  file: cli.File?,  // the symbols, rules and formula, or else standard input
-  workers: WorkerCount = 4,  // how many workers there are
-  seed: u64 = 1,  // chooses the delays and the faults
-  delay: Delay = 5,  // the most ticks that a packet takes
-  loss: LossPercent = 0,  // how many packets are lost
-  duplicates: Percent = 0,  // how many packets arrive twice
+  file: cli.File?,              // the symbols, rules and formula, or else standard input
+  workers: WorkerCount = 4,     // how many workers there are
+  seed: u64 = 1,                // chooses the delays and the faults
+  delay: Delay = 5,             // the most ticks that a packet takes
+  loss: LossPercent = 0,        // how many packets are lost
+  duplicates: Percent = 0,      // how many packets arrive twice
   down: List<(u32, u32, u32)>,  // take a worker down from one tick until another
-  timeout: Delay?,  // when the first token is replaced (default: 4 x workers x delay)
-  hold: HoldLimit?,  // the most ticks that a busy worker holds the token (default: no limit)
-  max_ticks: u32?,  // stop then, even if the work isn't finished
+  timeout: Delay?,              // when the first token is replaced (default: 4 x workers x delay)
+  hold: HoldLimit?,             // the longest that a worker holds the token (default: no limit)
+  max_ticks: u32?,              // stop then, even if the work isn't finished
 }
   where down.all(outage => outage.0 < workers),
     "--down names a worker that doesn't exist (the first is 0)",
