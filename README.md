@@ -169,9 +169,9 @@ of memory.
   stage on the answer of the one before. Like terms are combined, and none has a coefficient of 0.
   This proof starts from the rules, the formula and each symbol's move from one order to the next, as
   they were read. It stops at the list of terms that the report is given.
-- No coefficient is dropped or doubled on its way. Each part of a rewritten term is kept or posted
-  once, and what's posted has been sent or is still in a backlog. After every step, the terms that
-  the workers hold and those in transit would simplify to the same answer as the stage's formula.
+- No coefficient is dropped or doubled on its way. Each part of a rewritten term is kept by its
+  worker, sent to another, or waiting to be sent. After every step, the terms that the workers hold
+  and those in transit would simplify to the same answer as the stage's formula.
 - Every copy on the wire carries the term that was sent under its number.
 - Completion is never announced while a worker is active, or while a term that was sent has yet to
   be taken in. Any term that's still on the wire then is a repeat.
@@ -184,15 +184,16 @@ of memory.
   Resending a term doesn't count it again.
 - Only the current round's token can end a stage. A timeout that replaces a token also ends its
   round, and worker 0 never goes back to an earlier one.
-- Given a limit on holding, no worker holds a token for more than that many ticks at a stretch, even
-  where ticks are skipped. A repeat of the token that it holds doesn't restart them. With no limit, a
-  worker passes the token on only when it's idle.
+- With `--hold`, a worker gives up each token within that many ticks of taking it, and a repeat of
+  the token doesn't restart those ticks. This rule relies on the simulation's order of steps, and
+  covers the ticks that it skips. That the worker then sends the token on at once, and doesn't drop
+  or delay it, is only tested.
 - A term that was sent stays on its sender's schedule for resending until it has arrived. A link
   never has more unconfirmed terms than its limit, and others wait only while it's full.
 - The report has no table of coefficients unless completion was announced.
-- Given where a token was at each tick, its longest stay is picked rightly and counted exactly. One
-  is picked only if some place has more ticks than the place at the end, and then always. A tie goes
-  to the place that was reached first. Finding where the token was is only tested.
+- If a timed-out token spent more ticks in some other place than where it ended, the place with the
+  most is picked, and its ticks are counted exactly. Otherwise none is picked. A tie goes to the place
+  that it reached first. Finding where the token was at each tick is only tested.
 
 ## What's only tested
 
@@ -205,8 +206,9 @@ of memory.
   The same runs check that skipping the ticks in which nothing happens changes nothing.
 - That a round's counts cover its own stage alone, the tick in which each worker begins a stage, and
   which stage a stopped run names. The onlooker watches 5,000 more runs, of two to four stages.
-- That `--hold` sets the limit, that a busy worker passes the token no sooner than it has to, and
-  which workers a round calls still busy. The onlooker watches another 10,000 runs with a limit.
+- That a busy worker keeps the token until its limit, or with no `--hold`, until it's idle. Also
+  reading that option, and which workers a round calls still busy. The onlooker watches another
+  10,000 runs with a limit.
 - That a link's limit is 64.
 - That each term goes to the worker that's responsible for it, which is the same in every stage. The
   answer doesn't depend on that.
