@@ -291,6 +291,79 @@ test "a power that overflows ends the run with no answer" with scenarios {
   })
 }
 
+fn expect_overflow(options: Str, input: Str, stdout: Str) {
+  stderr = "algebra: rewriting made a power above 9223372036854775807\n"
+  with_tool(() => {
+    expect run_command(options, input: input) == CommandResult { exit_code: 1, stdout, stderr }
+  })
+}
+
+test "a power that overflows stops the run, and the rounds that ended are listed" with scenarios {
+  expected = """
+    Round 1, ticks 0-4: timed out: the token was on its way to worker 1, after 4 ticks on its way to worker 2; it came back at tick 10 and was ignored
+    Round 2, ticks 4-12: timed out: the token was on its way to worker 2
+    Round 3, ticks 12-19: inconclusive: counted 4 terms sent but 3 received; workers 0, 2 were woken since round 1
+    Round 4, ticks 19-24: inconclusive: counted 4 terms sent but 3 received
+    Round 5, from tick 24: the run was stopped first
+
+    Network: 41 packets sent, 7 duplicated, 4 lost; 1 repeated term ignored
+
+    """
+  expect_overflow(
+    "--workers 3 --timeout 4 --loss 10 --duplicates 20 --seed 2",
+    "symbols x y\nrule x -> y^1000000000000000000\nformula x^12\n",
+    expected,
+  )
+}
+
+test "a run that a power stops names worker 0's stage" with scenarios {
+  input = "symbols x y z\nformula x^10\nrule x^5 -> y^5\nthen\nrule y -> z^1000000000000000000\n"
+  expected = """
+    Round 1, ticks 0-10: inconclusive: counted 2 terms sent but 1 received; worker 1 was woken since the start
+    Round 2, ticks 10-24: inconclusive: worker 2 was woken since round 1
+    Round 3, ticks 24-33: finished stage 1 of 2: 2 terms sent and received, and nobody was woken
+    Round 4, ticks 33-45: inconclusive: counted 2 terms sent but 1 received; worker 1 was woken since round 3
+    Round 5, ticks 45-51: inconclusive: counted 4 terms sent but 3 received; workers 0, 2 were woken since round 4
+    Round 6, ticks 51-59: inconclusive: counted 6 terms sent but 5 received; workers 0, 2 were woken since round 5
+    Round 7, from tick 59: the run was stopped first, in stage 2 of 2
+
+    Network: 53 packets sent, 0 duplicated, 0 lost; 0 repeated terms ignored
+
+    """
+  expect_overflow("--workers 3", input, expected)
+}
+
+const may_cancel = """
+  symbols a b c
+  rule a -> -b
+  rule b -> c
+  formula a c^9223372036854775807 + b c^9223372036854775807
+  """
+
+test "a power can stop the run before anything is sent" with scenarios {
+  expected = """
+    Round 1, from tick 0: the run was stopped first
+
+    Network: 0 packets sent, 0 duplicated, 0 lost; 0 repeated terms ignored
+
+    """
+  expect_overflow("--workers 2", may_cancel, expected)
+}
+
+test "a term that cancels before its power overflows doesn't stop the run" with scenarios {
+  expected = """
+    Round 1, ticks 0-9: finished: 0 terms sent and received, and nobody was woken
+
+    Final coefficients: none, since the formula is 0
+
+    Network: 6 packets sent, 0 duplicated, 0 lost; 0 repeated terms ignored
+
+    """
+  with_tool(() => {
+    expect run_command("--workers 3", input: may_cancel) == CommandResult { stdout: expected }
+  })
+}
+
 test "bad input and options are refused" with scenarios {
   with_tool(() => {
     write_file("latin", [u8(0xff)])
