@@ -1,5 +1,8 @@
 // These tests run the real main on a simulated machine.
+import random
 import server/scenarios { CommandResult, run_command, start_command, write_file }
+import ./helpers { random_conditions }
+import ./onlooker
 
 const spin: [u8] = embed "../examples/spin.txt"
 const constant = "symbols a\nformula 7"
@@ -689,4 +692,53 @@ test "a worker that's busy with its own terms keeps a round from finishing" with
 
     """
   expect_output("--workers 2 --delay 1 --hold 0", "a + a^3 + a^7 + a^11", expected)
+}
+
+fn command_line(conditions: Conditions, max_ticks: Int?) -> Text {
+  var line = "--workers {conditions.workers} --seed {conditions.seed} --loss {conditions.loss}"
+  line.add(" --duplicates {conditions.duplicates} --delay {conditions.max_delay}")
+  for down in conditions.outages { line.add(" --down {down.worker} {down.from} {down.until}") }
+  if conditions.timeout is some(ticks) { line.add(" --timeout {ticks}") }
+  if conditions.hold_limit is some(ticks) { line.add(" --hold {ticks}") }
+  if max_ticks is some(ticks) { line.add(" --max-ticks {ticks}") }
+  line
+}
+
+// The tenth rewrite of a term makes too large a power. That may be in either stage, or in neither.
+fn risky_problem(edit rng: random.Rng) -> Text {
+  """
+    symbols x y z
+    formula x^{rng.below(12)} y^{rng.below(8)} + x^3 + x^2 y + y^3
+    rule x -> z^1000000000000000000
+    then
+    rule y -> z^1000000000000000000
+    """
+}
+
+test "however a run ends, the command lists each round once, as an onlooker saw it" with scenarios {
+  set_time_limit(120s)
+  with_tool(() => {
+    var errors = List<Text>()
+    for seed in 0..1000 {
+      var rng = random.new(u64(seed))
+      var conditions = random_conditions(edit rng, u64(seed))
+      if rng.below(2) == 0 { conditions.hold_limit = rng.below(3) }
+      max_ticks: Int? = if rng.below(3) == 0 { rng.below(200) } else { none }
+      input = risky_problem(edit rng)
+
+      var run = Simulation(problem.parse(input), conditions)
+      seen = onlooker.watch(edit run, conditions, max_ticks)
+      result = run_command(command_line(conditions, max_ticks), input: input)
+      expect result.stdout.cut_text("\n\n").0 == seen.join("\n")
+
+      was_stopped = seen[seen.size - 1].contains("stopped first")
+      expect result.exit_code == Int(was_stopped)
+      expect result.stdout.contains("Final coefficients") == not was_stopped
+      errors.push(result.stderr)
+    }
+
+    expect errors.count(error => error.is_empty()) >= 100
+    expect errors.count(error => error.contains("wasn't announced")) >= 100
+    expect errors.count(error => error.contains("power")) >= 100
+  })
 }

@@ -1,6 +1,7 @@
 // Watches a run from outside, between its ticks, and writes what the report should say of each
 // round. It reads neither the counts that a token carries nor the records that the report is made
 // from, and works out for itself when each round has to end.
+import ./rewriting
 import ./simulation { Conditions, Simulation }
 
 // A worker's counts as a round passed it. Nothing changes them in the rest of that tick.
@@ -45,10 +46,11 @@ type Onlooker {
   laps: List<Lap> = [Lap { since: 0, from: 0 }],
   dropped_by: Int? = none,  // who went down with the current token, if nobody has had it since
   returns: Map<Int, Int> = Map(),  // when each replaced token first got home, by round
+  has_overflowed: Bool = false,  // whether a power has stopped the run partway through a tick
 }
 
-// Runs to the end, and returns a line for each round.
-pub fn watch(edit run: Simulation, conditions: Conditions) -> List<Text> {
+// Runs until the end, or until the run is stopped, and returns a line for each round.
+pub fn watch(edit run: Simulation, conditions: Conditions, max_ticks: Int? = none) -> List<Text> {
   slowest_lap = conditions.workers * Int(conditions.max_delay)
   var onlooker = Onlooker {
     conditions,
@@ -61,6 +63,7 @@ pub fn watch(edit run: Simulation, conditions: Conditions) -> List<Text> {
 
   while onlooker.laps[onlooker.laps.size - 1].until is none {
     expect run.now < 1_000_000 and run.cluster.leader().announcement is none
+    if onlooker.has_overflowed or run.now == max_ticks { break }
     onlooker.watch_tick(edit run)
   }
 
@@ -78,7 +81,7 @@ fn Onlooker.watch_tick(edit self, edit run: Simulation) {
   receipts = homeward_receipts(run, round)
   stage = @starts.size - 1
   news = news_of_stage(run, @starts[stage])
-  run.tick()
+  run.tick() catch rewriting.PowerTooLarge(_) { @has_overflowed = true }
   for (id, worker) in news {
     if not run.cluster.wire.has(id) and not @is_down(worker, tick) { @told[worker] = stage }
   }
@@ -93,6 +96,7 @@ fn Onlooker.watch_tick(edit self, edit run: Simulation) {
 
   for worker, member in run.cluster.workers {
     passed = Int(member.station.last_round)
+    if @has_overflowed and passed == passed_before[worker] { continue }  // It may have had no turn.
     is_busy = not (member.is_idle() or member.stage > stage)
     expect passed == (@release(worker, is_busy, tick) else passed_before[worker])
     expect member.station.held?.round == @holdings.get(worker)?.round
@@ -107,7 +111,7 @@ fn Onlooker.watch_tick(edit self, edit run: Simulation) {
     if passed == round { @dropped_by = none }
   }
 
-  is_overdue = tick >= @laps[round - 1].from + @patience
+  is_overdue = tick >= @laps[round - 1].from + @patience and not @has_overflowed
   if @visits.has((0, round)) {
     @laps[round - 1].until = tick
     if @doubts(round).is_empty() {
@@ -133,6 +137,7 @@ fn Onlooker.watch_tick(edit self, edit run: Simulation) {
   }
 
   expect run.cluster.workers.all(member => member.stage == @told[member.id])
+  if @has_overflowed { return }
   place = @place(run, @laps.size, tick)
   @laps[@laps.size - 1].places.push(place)
 }
@@ -254,7 +259,9 @@ fn Onlooker.doubts(self, round: Int) -> List<Text> {
 
 fn Onlooker.line(self, round: Int) -> Text {
   lap = @laps[round - 1]
-  until = lap.until else panic("the run has ended")
+  stage = if @stages > 1 { ", in stage {lap.stage + 1} of {@stages}" } else { "" }
+  until =
+    lap.until else return "Round {round}, from tick {lap.from}: the run was stopped first{stage}"
   "Round {round}, ticks {lap.from}-{until}: {@outcome(round)}"
 }
 
