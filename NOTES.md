@@ -15,7 +15,8 @@
    however many workers there are. With stages, they're those that I'd get by running each stage
    alone on the answer of the one before.
 5. Once the work is done, I'm told so, as long as some packets get through.
-6. Every round is listed, with the stage that it finished or the true reason why it settled nothing,
+6. Every round that ended is listed once, whether the run finishes, reaches `--max-ticks` or makes too
+   large a power. Its line has the stage that it finished or the true reason why it settled nothing,
    and any count of ticks in it is exact.
 7. A token is called lost only if no copy of it is left that could go on.
 8. No worker begins a stage while any worker is still active in the one before, or an unprocessed
@@ -47,7 +48,9 @@
   own counts and finds no doubt. It can't announce, but later rounds may then look back to it.
 - Terms are printed from the hardest to the simplest, and those whose coefficient is 0 are left out.
 - With no `--max-ticks`, a run is stopped after 2^60 ticks.
-- A power of 2^63 or more is bad input if it's written, and ends the run with 1 if rewriting makes it.
+- A power of 2^63 or more is bad input if it's written. A rewrite that makes one stops the run there,
+  with 1, and the report is like that of `--max-ticks`. It counts all that came before that rewrite,
+  including that tick's arrivals, their receipts, and the steps of workers with lower numbers.
 - Worker 0 begins the next stage, and sends its first token, in the tick in which it announces that
   one has finished. It looks at its first term in the tick after.
 - Any other worker begins a stage when a token or a term of that stage first reaches it, and can look

@@ -59,6 +59,16 @@ fn stop(exit: Exit, message: Str) -> u8 {
   io.report(exit.code, "algebra: {system.unquoted_line(message)}")
 }
 
+// Returns why the run didn't finish, or none if it did.
+fn run_until_stopped(edit world: Simulation, max_ticks: u32?) -> Text? {
+  world.run(max_ticks.map(ticks => Int(ticks))) catch rewriting.PowerTooLarge(_) {
+    return "rewriting made a power above {Int.max_value()}"
+  }
+
+  if world.cluster.leader().announcement is not none { return none }
+  "completion wasn't announced in {world.now.with_noun("tick", "ticks")}"
+}
+
 fn main() -> u8 {
   options = cli.read<Options>("algebra") catch e { return cli.report(e) }
   bytes = io.reader_or_stdin(options.file?.path()).read_all() catch e {
@@ -71,21 +81,11 @@ fn main() -> u8 {
   }
 
   var world = Simulation(given, options.conditions())
-  world.run(options.max_ticks.map(ticks => Int(ticks))) catch rewriting.PowerTooLarge(_) {
-    return stop(:unfinished, "rewriting made a power above {Int.max_value()}")
-  }
-
+  failure = run_until_stopped(edit world, options.max_ticks)
   output = report.describe(world, given.symbols)
   io.with_stdout(add => add(output)) catch e {
     return stop(:no_output, "the output is incomplete: {e.text()}")
   }
 
-  if world.cluster.leader().announcement is none {
-    return stop(
-      :unfinished,
-      "completion wasn't announced in {world.now.with_noun("tick", "ticks")}",
-    )
-  }
-
-  Exit.finished.code
+  if failure is some(reason) { stop(:unfinished, reason) } else { Exit.finished.code }
 }

@@ -284,21 +284,21 @@ test "a run that's stopped early prints no coefficients" with scenarios {
   })
 }
 
-test "a power that overflows ends the run with no answer" with scenarios {
-  input = "symbols a b\nrule a -> b^9223372036854775807\nformula a^2"
-  with_tool(() => {
-    expect run_command("", input: input) == CommandResult {
-      exit_code: 1,
-      stderr: "algebra: rewriting made a power above 9223372036854775807\n",
-    }
-  })
-}
-
 fn expect_overflow(options: Str, input: Str, stdout: Str) {
   stderr = "algebra: rewriting made a power above 9223372036854775807\n"
   with_tool(() => {
     expect run_command(options, input: input) == CommandResult { exit_code: 1, stdout, stderr }
   })
+}
+
+test "a power that overflows ends the run with no answer" with scenarios {
+  expected = """
+    Round 1, from tick 0: the run was stopped first
+
+    Network: 5 packets sent, 0 duplicated, 0 lost; 0 repeated terms ignored
+
+    """
+  expect_overflow("", "symbols a b\nrule a -> b^9223372036854775807\nformula a^2", expected)
 }
 
 test "a power that overflows stops the run, and the rounds that ended are listed" with scenarios {
@@ -334,6 +334,20 @@ test "a run that a power stops names worker 0's stage" with scenarios {
 
     """
   expect_overflow("--workers 3", input, expected)
+}
+
+// At tick 2 the token gets home, and its receipt is the sixth packet. Then worker 0 ends the round,
+// and then worker 1's rewrite overflows.
+test "what comes before an overflow in its own tick counts" with scenarios {
+  input = "symbols a b\nrule a -> b^4000000000000000000\nformula a^3 b^5"
+  expected = """
+    Round 1, ticks 0-2: inconclusive: worker 1 was woken since the start
+    Round 2, from tick 2: the run was stopped first
+
+    Network: 6 packets sent, 0 duplicated, 0 lost; 0 repeated terms ignored
+
+    """
+  expect_overflow("--workers 2 --delay 1 --hold 0", input, expected)
 }
 
 const may_cancel = """
