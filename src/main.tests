@@ -261,6 +261,49 @@ test "a long wait doesn't hang the command" with scenarios {
   })
 }
 
+test "each symbol can be given a value" with scenarios {
+  lines = List.filled_by(8, at => "rule c{at + 1} -> {at + 1}\nformula c{at + 1}\n")
+  input = "symbols c1 c2 c3 c4 c5 c6 c7 c8\n{lines.join("")}"
+  expected = """
+    Round 1, ticks 0-13: inconclusive: worker 0 was woken since the start
+    Round 2, ticks 13-27: finished: 6 terms sent and received, and nobody was woken
+
+    Final coefficients:
+      36  1
+
+    Network: 28 packets sent, 0 duplicated, 0 lost; 0 repeated terms ignored
+
+    """
+  with_tool(() => {
+    expect run_command("", input: input) == CommandResult { stdout: expected }
+  })
+}
+
+test "of rules that share symbols, the first that matches wins" with scenarios {
+  input = """
+    symbols a b c
+    rule c^2 -> 11
+    rule b c -> 2
+    rule a b -> 3
+    rule a -> 5
+    rule a c -> 7
+    formula a b c + a b c^2 + a c
+    """
+  expected = """
+    Round 1, ticks 0-8: finished: 0 terms sent and received, and nobody was woken
+
+    Final coefficients:
+       5  c
+      43  1
+
+    Network: 4 packets sent, 0 duplicated, 0 lost; 0 repeated terms ignored
+
+    """
+  with_tool(() => {
+    expect run_command("--workers 2", input: input) == CommandResult { stdout: expected }
+  })
+}
+
 test "a formula that cancels is 0" with scenarios {
   with_tool(() => {
     result = run_command("", input: "symbols a b\nrule a -> b\nformula a^3 - b^3")

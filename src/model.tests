@@ -25,7 +25,7 @@ pub fn random_problem(edit rng: random.Rng) -> Problem {
 
   Problem {
     symbols: ["a", "b", "c"],
-    stages: [Stage { rules, sources: [0, 1, 2], places: [0, 1, 2] }],
+    stages: [Stage(rules, sources: [0, 1, 2], places: [0, 1, 2])],
     formula: random_terms(edit rng, 4),
   }
 }

@@ -23,7 +23,9 @@ const name_bytes = ascii_set_where(c => c.is_letter() or c.is_digit() or c == '_
 
 pub fn parse(text: Str) -> Problem {
   var symbols = Set<Text>(), order = Set<Text>()  // as in the first stage, and as in the latest
-  var stages = List<Stage>(), formula = List<Term>()
+  var previous_order = Set<Text>()
+  var stages = List<Stage>(), rules = List<Rule>()  // those before the latest, and its rules
+  var formula = List<Term>()
   for index, line in text.lines() {
     var scanner = scan.new(line, scan.Comments { line: "#" })
     if scanner.skip_to_token() is none { continue }
@@ -35,15 +37,15 @@ pub fn parse(text: Str) -> Problem {
 
         symbols = read_symbols(edit scanner, _ => true)
         order = symbols
-        stages.push(new_stage(symbols, order, order))
+        previous_order = symbols
       } else if scanner.eat_keyword("rule", name_bytes) {
-        stages[stages.size - 1].rules.push(read_rule(edit scanner, order))
+        rules.push(read_rule(edit scanner, order))
       } else if scanner.eat_keyword("formula", name_bytes) {
         formula.append(read_sum(edit scanner, symbols))
       } else if scanner.eat_keyword("then", name_bytes) {
         next = read_order(edit scanner, order)
-        stages.push(new_stage(symbols, order, next))
-        order = next
+        stages.push(new_stage(replace(edit rules, []), symbols, previous_order, order))
+        previous_order = replace(edit order, next)
       } else {
         fail scanner.error("expected `rule` or `formula`, or `then` for a new stage")
       }
@@ -56,11 +58,17 @@ pub fn parse(text: Str) -> Problem {
     fail Mistake { line: text.lines().size + 1, column: 1, message: "expected a `formula` line" }
   }
 
+  stages.push(new_stage(rules, symbols, previous_order, order))
   Problem { symbols: order.into_list(), stages, formula }
 }
 
-fn new_stage(first: Set<Text>, previous: Set<Text>, order: Set<Text>) -> Stage {
-  Stage { rules: [], sources: positions(order, previous), places: positions(first, order) }
+fn new_stage(
+  take rules: List<Rule>,
+  first: Set<Text>,
+  previous: Set<Text>,
+  order: Set<Text>,
+) -> Stage {
+  Stage(rules, sources: positions(order, previous), places: positions(first, order))
 }
 
 fn positions(names: Set<Text>, order: Set<Text>) -> List<Size> {

@@ -14,14 +14,14 @@ test "every part of the format is read" {
   expect parse(sample) == Problem {
     symbols: ["a", "b2"],
     stages: [
-      Stage {
+      Stage(
         rules: [
           Rule { pattern: [2, 0], replacement: [term(2, [1, 1]), term(-1, [0, 0])] },
           Rule { pattern: [0, 3], replacement: [] },
         ],
         sources: [0, 1],
         places: [0, 1],
-      },
+      ),
     ],
     formula: [term(-1, [1, 0]), term(3, [4, 2]), term(7, [0, 1]), term(5, [0, 0])],
   }
@@ -80,12 +80,13 @@ test "a rule belongs to its own stage, and every formula to the first" {
 test "a new order holds for the rules from there on, and never for a formula" {
   given = parse("symbols a b c\nthen symbols c a b\nthen\nrule c -> a\nformula a b^2 c^3")
   expect given.symbols == ["c", "a", "b"] and given.formula == [term(1, [1, 2, 3])]
-  expect given.stages[1] == Stage { rules: [], sources: [2, 0, 1], places: [1, 2, 0] }
-  expect given.stages[2] == Stage {
-    rules: [Rule { pattern: [1, 0, 0], replacement: [term(1, [0, 1, 0])] }],
-    sources: [0, 1, 2],
-    places: [1, 2, 0],
-  }
+  expect given.stages[1] == Stage(rules: [], sources: [2, 0, 1], places: [1, 2, 0])
+  expect given.stages[2]
+    == Stage(
+      rules: [Rule { pattern: [1, 0, 0], replacement: [term(1, [0, 1, 0])] }],
+      sources: [0, 1, 2],
+      places: [1, 2, 0],
+    )
 }
 
 fn mistake_in_line_3(line: Str) -> Text { mistake_in("symbols a b\nformula a\n{line}") }

@@ -10,22 +10,73 @@ pub data Rule { pattern: Monomial, replacement: List<Term> }
 
 // One part of a calculation. Its formula is the answer of the stage before. Its rules and its terms
 // have their powers in its own order of the symbols, so that `<` means "simpler" in every stage.
-pub data Stage {
-  rules: List<Rule>,
-  sources: List<Size>,  // where each of its symbols stood in the stage before
-  places: List<Size>,   // where each of the first stage's symbols stands in this one
+pub type Stage {
+  pub readonly rules: List<Rule>,
+  pub readonly sources: List<Size>,  // where each of its symbols stood in the stage before
+  pub readonly places: List<Size>,   // where each of the first stage's symbols stands in this one
+
+  // The factors of each rule's pattern, so that trying it doesn't take a step for every symbol.
+  factors: List<List<Factor>>,
+}
+  claim @factors.size == @rules.size
+    and every at, rule in @rules { are_factors(@factors[at], rule.pattern) }
+
+data Factor { symbol: Size, power: Power }
+
+spec fn are_factors(factors: [Factor], pattern: Monomial) -> Bool {
+  (every factor in factors { pattern.get(factor.symbol) == factor.power })
+    and every symbol, power in pattern {
+      power == 0 or any factor in factors { factor.symbol == symbol }
+    }
+}
+
+fn factors_of(pattern: Monomial) -> List<Factor> {
+  claim are_factors(result, pattern)
+
+  var factors = List<Factor>()
+  for symbol, power in pattern {
+    if power > 0 { factors.push(Factor { symbol, power }) }
+  }
+
+  factors
+}
+
+pub fn Stage.new(
+  take rules: List<Rule>,
+  take sources: List<Size>,
+  take places: List<Size>,
+) -> Stage {
+  var factors = rules.map(rule => factors_of(rule.pattern)), rules_with = Map<Size, Int>()
+  for pattern in factors {
+    for factor in pattern { rules_with.increment(factor.symbol) }
+  }
+
+  // A symbol that many rules share does little to tell them apart, so it's tried last.
+  for edit pattern in factors { pattern.sort_by(factor => rules_with[factor.symbol]) }
+
+  Stage { rules, sources, places, factors }
+}
+
+fn Stage.first_match(self, monomial: Monomial) -> Size? {
+  claim result == @rules.find_where(rule => answer.matches(rule.pattern, monomial))
+
+  for at, rule in @rules {
+    if divides(rule.pattern, @factors[at], monomial) { return at }
+  }
+
+  none
 }
 
 pub type PowerTooLarge {}
 
 // Applies the first rule that matches, once. Returns none if no rule does. The choice depends only
 // on the monomial, so the final sum doesn't depend on when like terms are combined.
-pub fn rewrite(rules: [Rule], term: Term) -> List<Term>? {
+pub fn rewrite(stage: Stage, term: Term) -> List<Term>? {
   // The parts are worth just what the term was, and a term is final only if it's part of the
   // answer.
   claim if succeeds {
     every goal: Goal {
-      if goal.rules == rules {
+      if goal.rules == stage.rules {
         match result {
           some(parts) => goal.total(parts) == goal.worth(term)
           none => term.coefficient_of(goal.target) == goal.worth(term)
@@ -34,10 +85,10 @@ pub fn rewrite(rules: [Rule], term: Term) -> List<Term>? {
     }
   }
 
-  rule = try rules.first_where(rule => divides(rule.pattern, term.monomial))
+  rule = stage.rules[try stage.first_match(term.monomial)]
   parts = apply(rule, term)
   prove every goal: Goal {
-    if goal.rules == rules { goal.total(parts) == goal.worth(term) }
+    if goal.rules == stage.rules { goal.total(parts) == goal.worth(term) }
   } by {
     answer.rewriting_keeps_worth(goal, rule, term, parts)
   }
@@ -57,15 +108,12 @@ fn apply(rule: Rule, term: Term) -> List<Term> {
   })
 }
 
-fn divides(pattern: Monomial, monomial: Monomial) -> Bool {
+fn divides(pattern: Monomial, factors: [Factor], monomial: Monomial) -> Bool {
   require pattern.size == monomial.size
+  proved require are_factors(factors, pattern)
   claim result == answer.matches(pattern, monomial)
 
-  for symbol, power in pattern {
-    if monomial[symbol] < power { return false }
-  }
-
-  true
+  factors.all(factor => monomial[factor.symbol] >= factor.power)
 }
 
 fn substitute(monomial: Monomial, removed: Monomial, added: Monomial) -> Monomial {

@@ -228,7 +228,7 @@ pub fn Worker.work(edit self, stage: Stage) {
   }
 
   term = @pending.take_hardest() else return
-  rewritten = rewriting.rewrite(stage.rules, term) catch e {
+  rewritten = rewriting.rewrite(stage, term) catch e {
     @pending.add(term)  // The worker mustn't pass for idle.
     fail e
   }
