@@ -24,8 +24,12 @@
 9. Nothing left over from an earlier stage, whether a repeated term or a replaced token, changes a
    later stage's counts or coefficients, or ends it.
 10. With `--hold`, no worker holds a token for more than that many ticks at a stretch.
+11. A printed line is final: it's exactly the line that the whole report has, including any "it came
+    back".
 
 ## Other rules
+- A timed-out round's line waits until a later round ends without timing out, or the run ends, even
+  if its token has already come back or been lost.
 - At most 64 terms are unconfirmed on one link. Others wait and combine with their like terms, and
   their worker is active until they've been sent.
 - Terms that a worker makes for itself, its share of the formula, and those that it carries into a

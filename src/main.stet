@@ -2,8 +2,9 @@
 import cli
 import io
 import system
+import ./printer { print }
 import ./problem
-import ./report
+import ./report { Report }
 import ./rewriting
 import ./simulation { Conditions, Delay, LossPercent, Outage, Percent, Simulation, WorkerCount }
 import ./station { HoldLimit }
@@ -53,20 +54,29 @@ table Exit   | code: u8 {
   unfinished | 1
   bad_input  | 2
   no_output  | 3
+  no_reader  | 141
 }
 
 fn stop(exit: Exit, message: Str) -> u8 {
   io.report(exit.code, "algebra: {system.unquoted_line(message)}")
 }
 
-// Returns why the run didn't finish, or none if it did.
-fn run_until_stopped(edit world: Simulation, max_ticks: u32?) -> Text? {
-  world.run(max_ticks.map(ticks => Int(ticks))) catch rewriting.PowerTooLarge(_) {
-    return "rewriting made a power above {Int.max_value()}"
+fn lose_output(error: io.Error) -> u8 {
+  if error.reason is :closed { return Exit.no_reader.code }
+  stop(:no_output, "the output is incomplete: {error.text()}")
+}
+
+// Prints the report as the run goes. Returns why the run didn't finish, or none if it did.
+fn simulate(given: problem.Problem, options: Options) -> Text? {
+  var world = Simulation(given, options.conditions()), story = Report(), failure: Text? = none
+  max_ticks = options.max_ticks.map(ticks => Int(ticks))
+  world.run(max_ticks, run => story.list_rounds(run, print)) catch rewriting.PowerTooLarge(_) {
+    failure = "rewriting made a power above {Int.max_value()}"
   }
 
+  story.finish(world, given.symbols, print)
   if world.cluster.leader().announcement is not none { return none }
-  "completion wasn't announced in {world.now.with_noun("tick", "ticks")}"
+  failure else "completion wasn't announced in {world.now.with_noun("tick", "ticks")}"
 }
 
 fn main() -> u8 {
@@ -80,11 +90,8 @@ fn main() -> u8 {
     return stop(:bad_input, "line {e.line}, column {e.column}: {e.message}")
   }
 
-  var world = Simulation(given, options.conditions())
-  failure = run_until_stopped(edit world, options.max_ticks)
-  output = report.describe(world, given.symbols)
-  io.with_stdout(add => add(output)) catch e {
-    return stop(:no_output, "the output is incomplete: {e.text()}")
+  failure = with printer.Pieces = printer.new_queue() {
+    printer.with_printer(lose_output, () => simulate(given, options))
   }
 
   if failure is some(reason) { stop(:unfinished, reason) } else { Exit.finished.code }

@@ -50,7 +50,12 @@ type Onlooker {
 }
 
 // Runs until the end, or until the run is stopped, and returns a line for each round.
-pub fn watch(edit run: Simulation, conditions: Conditions, max_ticks: Int? = none) -> List<Text> {
+pub fn watch(
+  edit run: Simulation,
+  conditions: Conditions,
+  max_ticks: Int? = none,
+  on_return: fn(Simulation) = simulation.ignore,
+) -> List<Text> {
   slowest_lap = conditions.workers * Int(conditions.max_delay)
   var onlooker = Onlooker {
     conditions,
@@ -64,13 +69,13 @@ pub fn watch(edit run: Simulation, conditions: Conditions, max_ticks: Int? = non
   while onlooker.laps[onlooker.laps.size - 1].until is none {
     expect run.now < 1_000_000 and run.cluster.leader().announcement is none
     if onlooker.has_overflowed or run.now == max_ticks { break }
-    onlooker.watch_tick(edit run)
+    onlooker.watch_tick(edit run, on_return)
   }
 
   List.filled_by(onlooker.laps.size, at => onlooker.line(at + 1))
 }
 
-fn Onlooker.watch_tick(edit self, edit run: Simulation) {
+fn Onlooker.watch_tick(edit self, edit run: Simulation, on_return: fn(Simulation)) {
   tick = run.now
   round = @laps.size
   if holder(run, round) is some(worker) and @is_down(worker, tick) { @dropped_by = worker }
@@ -81,7 +86,7 @@ fn Onlooker.watch_tick(edit self, edit run: Simulation) {
   receipts = homeward_receipts(run, round)
   stage = @starts.size - 1
   news = news_of_stage(run, @starts[stage])
-  run.tick() catch rewriting.PowerTooLarge(_) { @has_overflowed = true }
+  run.tick(on_return) catch rewriting.PowerTooLarge(_) { @has_overflowed = true }
   for (id, worker) in news {
     if not run.cluster.wire.has(id) and not @is_down(worker, tick) { @told[worker] = stage }
   }

@@ -1,4 +1,4 @@
-// Words the result of a run.
+// Words the result of a run, as it goes.
 import ./journey { Summary, Whereabouts }
 import ./leader { Round }
 import ./problem
@@ -6,33 +6,46 @@ import ./simulation { Simulation }
 import ./station { Token }
 import ./terms { Term }
 
-// Coefficients are shown only after an announcement, since until then they could still change.
-pub fn describe(run: Simulation, symbols: [Text]) -> Text {
-  claim if not run.cluster.workers[0].has_announced() { coefficients never called }
-
-  head = run.cluster.leader()
-  stages = run.cluster.stages.size
+pub type Report {
+  listed: Size = 0,  // how many rounds it has printed
 
   // A token counts from the start of the run. Each term of an earlier stage was both sent and
   // received, so taking those off both counts leaves this stage's.
-  var text = "", earlier_terms = 0
-  for round in head.earlier {
-    text.add("{heading(round.number, round.started_at, round.ended_at)}: ")
-    text.add("{outcome(round, earlier_terms, run)}\n")
-    if round.ending is :finished_stage(token) { earlier_terms = token.sent }
-  }
+  earlier_terms: Int = 0,
+}
 
+pub fn Report.new() -> Report { Report {} }
+
+// Prints the rounds that have ended since it was last called. Their lines have to be final. They
+// are if the latest didn't time out, since its token has overtaken the others, or if the run is
+// over.
+pub fn Report.list_rounds(edit self, run: Simulation, print: fn(take Text)) {
+  for round in run.cluster.leader().earlier[@listed..] {
+    title = heading(round.number, round.started_at, round.ended_at)
+    print("{title}: {outcome(round, @earlier_terms, run)}\n")
+    if round.ending is :finished_stage(token) { @earlier_terms = token.sent }
+    @listed += 1
+  }
+}
+
+// Prints the rest, once the run is over. Coefficients are shown only after an announcement, since
+// until then they could still change.
+pub fn Report.finish(edit self, run: Simulation, symbols: [Text], print: fn(take Text)) {
+  claim if not run.cluster.workers[0].has_announced() { coefficients never called }
+
+  @list_rounds(run, print)
+  head = run.cluster.leader()
+  stages = run.cluster.stages.size
   if head.announcement is some(announced) {
-    text.add("{heading(head.round(), head.started_at, announced.tick)}: ")
-    text.add("{completion(announced.token, earlier_terms, stages)}\n")
-    text.add("\n{coefficients(run.cluster.settled(), symbols)}")
+    title = heading(head.round(), head.started_at, announced.tick)
+    print("{title}: {completion(announced.token, @earlier_terms, stages)}\n\n")
+    print(coefficients(run.cluster.settled(), symbols))
   } else {
     stage = if stages == 1 { "" } else { ", in {stage_name(run.cluster.workers[0].stage, stages)}" }
-    text.add("Round {head.round()}, from tick {head.started_at}: ")
-    text.add("the run was stopped first{stage}\n")
+    print("Round {head.round()}, from tick {head.started_at}: the run was stopped first{stage}\n")
   }
 
-  text + "\n" + network(run.traffic)
+  print("\n{network(run.traffic)}")
 }
 
 fn heading(round: Size, from: Int, to: Int) -> Text { "Round {round}, ticks {from}-{to}" }

@@ -5,6 +5,30 @@ import ./onlooker
 import ./rewriting
 import ./simulation { Conditions }
 
+// All that has been printed. Only a round that timed out may be printed after the tick that ends
+// it.
+type Transcript { report: Report = Report {}, text: Text = "" }
+
+fn only_last_returned(lines: [Str]) -> Bool {
+  lines.find_where(line => not line.contains("timed out")) == lines.size - 1
+}
+
+fn Transcript.note_return(edit self, run: Simulation) {
+  var added = ""
+  @report.list_rounds(run, line => added.add(line))
+  lines = added.lines()
+  expect only_last_returned(lines) and lines[lines.size - 1].contains("-{run.now}: ")
+  @text.add(added)
+}
+
+// The whole report, if the run goes no further.
+fn Transcript.whole(self, run: Simulation, symbols: [Text]) -> Text {
+  var report = copy @report, rest = ""
+  report.finish(run, symbols, piece => rest.add(piece))
+  expect only_last_returned(rest.cut_text("\n\n").0.lines())
+  @text + rest
+}
+
 // Checks what the report says of each round of a random run, and returns those lines.
 fn checked_rounds(seed: u64) -> List<Text> {
   var rng = random.new(seed)
@@ -21,25 +45,25 @@ fn checked_rounds(seed: u64) -> List<Text> {
 }
 
 fn checked_run(given: problem.Problem, conditions: Conditions, edit rng: random.Rng) -> List<Text> {
-  var run = Simulation(given, conditions)
-  seen = onlooker.watch(edit run, conditions)
-  report = describe(run, given.symbols)
+  var run = Simulation(given, conditions), watched = Transcript {}
+  seen = onlooker.watch(edit run, conditions, on_return: now => watched.note_return(now))
+  report = watched.whole(run, given.symbols)
   expect report.cut_text("\n\n").0 == seen.join("\n")
   expect not seen.any(line => line.contains("was lost") and line.contains("came back"))
 
   // The onlooker takes every tick. The command's way of running has to come to the very same, and
   // stop at just the tick that it's told to.
-  var unwatched = Simulation(given, conditions)
+  var unwatched = Simulation(given, conditions), printed = Transcript {}
   pause = rng.below(run.now)
-  unwatched.run(max_ticks: pause)
+  unwatched.run(max_ticks: pause, on_return: now => printed.note_return(now))
   expect unwatched.now == pause
-  stopped = describe(unwatched, given.symbols)
+  stopped = printed.whole(unwatched, given.symbols)
   stages = given.stages.size
   stage = if stages > 1 { ", in stage {stopped.count("finished") + 1} of {stages}" } else { "" }
   expect stopped.contains("the run was stopped first{stage}\n\nNetwork: ")
 
-  unwatched.run()
-  expect describe(unwatched, given.symbols) == report and unwatched.now == run.now
+  unwatched.run(on_return: now => printed.note_return(now))
+  expect printed.whole(unwatched, given.symbols) == report and unwatched.now == run.now
   seen
 }
 
@@ -120,9 +144,9 @@ test "a replaced token's return is dated by its arrival, even if worker 0 is bus
     List.filled_by(1000, power => power).filter(power => rewriting.owner([power], [0], 10) == 0)
   formula = powers.first_items(each(15, 30)).map(power => "a^{power}").join(" + ")
   given = problem.parse("symbols a\nformula {formula}")
-  var run = Simulation(given, Conditions { workers: 10, timeout: 9 })
-  run.run()
-  expect describe(run, given.symbols).lines()[0].contains("; it came back at tick 10 ")
+  var run = Simulation(given, Conditions { workers: 10, timeout: 9 }), printed = Transcript {}
+  run.run(on_return: now => printed.note_return(now))
+  expect printed.whole(run, given.symbols).lines()[0].contains("; it came back at tick 10 ")
 }
 
 test "busy workers are named only if there's no other doubt" {

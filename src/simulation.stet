@@ -102,14 +102,16 @@ pub fn Simulation.new(given: Problem, take conditions: Conditions) -> Simulation
 const last_tick = 1 << 60
 
 // Runs until the leader announces completion, or until `max_ticks` have passed. Ticks in which
-// nothing can happen are skipped.
-pub fn Simulation.run(edit self, max_ticks: Int? = none) {
+// nothing can happen are skipped. `on_return` is called as in `tick`.
+pub fn Simulation.run(edit self, max_ticks: Int? = none, on_return: fn(Simulation) = ignore) {
   limit = max_ticks else last_tick
   while @cluster.leader().announcement is none and @now < limit {
     @now = @next_event(limit)
-    if @now < limit { @tick() }
+    if @now < limit { @tick(on_return) }
   }
 }
+
+pub fn ignore(_run: Simulation) {}
 
 // The first tick from now on in which anything can happen, or else `limit`.
 fn Simulation.next_event(self, limit: Int) -> Int {
@@ -134,8 +136,8 @@ fn Simulation.next_event(self, limit: Int) -> Int {
 }
 
 // In one tick, each worker that's up takes in what has arrived, rewrites one term, and sends all
-// that's due.
-pub fn Simulation.tick(edit self) {
+// that's due. `on_return` is called as soon as a round's own token has ended it and begun the next.
+pub fn Simulation.tick(edit self, on_return: fn(Simulation) = ignore) {
   require @cluster.leader().announcement is none
 
   going_down =
@@ -155,7 +157,9 @@ pub fn Simulation.tick(edit self) {
     if @is_down(worker, @now) { continue }
     _ = @cluster.act(worker, :work, @now)
     if @cluster.workers[worker].station.held is not none {
+      round = @cluster.leader().round()
       _ = @cluster.act(worker, :pass_token, @now)
+      if @cluster.leader().round() != round { on_return(self) }
     }
   }
 
