@@ -25,6 +25,9 @@ pub type Leader {
       and every round in @earlier { round.number != announced.token.round }
   }
 
+  // It keeps no round whose line could have been printed before the latest one ended.
+  claim every at, round in @earlier { at + 1 == @earlier.size or round.ending is :timed_out }
+
   // An announcement is never taken back.
   claim every method {
     old @announcement is none or @announcement == old @announcement
