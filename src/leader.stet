@@ -11,12 +11,22 @@ pub data Round { number: Size, started_at: Int, ended_at: Int, ending: Ending }
 pub data Homecoming { token: Token, tick: Int }
 
 pub type Leader {
-  pub readonly earlier: List<Round> = [],         // the rounds before the current one
   pub readonly late: Map<Size, Token> = Map(),    // replaced tokens that it has judged, by round
   pub readonly announcement: Homecoming? = none,  // that the last stage has finished
   pub readonly started_at: Int = 0,               // of the current round
   timeout: Int,
+  current_round: Size = 1,
+
+  // The last round to end, after any that timed out just before it. There are few of those, since
+  // each timeout is twice as long.
+  recent: List<Round> = [],
+
+  // Every round that has ended.
+  pub readonly earlier: ProofOnly<List<Round>> = proof_only([]),
 }
+  claim @current_round == @earlier.size + 1
+  claim @recent.size <= @earlier.size and @recent == @earlier[@earlier.size - @recent.size..]
+
   // A round that timed out stays on record, and its token is never the one that announces.
   claim every method { (old @earlier).is_prefix_of(@earlier) }
   claim every at, round in @earlier { round.number == at + 1 }
@@ -26,7 +36,12 @@ pub type Leader {
   }
 
   // It keeps no round whose line could have been printed before the latest one ended.
-  claim every at, round in @earlier { at + 1 == @earlier.size or round.ending is :timed_out }
+  claim every at, round in @recent { at + 1 == @recent.size or round.ending is :timed_out }
+
+  // Nor does it forget one whose line may still be waiting.
+  claim if @recent.size < @earlier.size {
+    not @recent.is_empty() and @earlier[@earlier.size - @recent.size - 1].ending is not :timed_out
+  }
 
   // An announcement is never taken back.
   claim every method {
@@ -36,7 +51,17 @@ pub type Leader {
 // Round 1 starts at tick 0.
 pub fn Leader.new(timeout: Int) -> Leader { Leader { timeout } }
 
-pub fn Leader.round(self) -> Size { @earlier.size + 1 }
+pub fn Leader.round(self) -> Size { @current_round }
+
+// The rounds that have ended since the first `count`. To see them all, ask whenever one ends
+// without timing out.
+pub fn Leader.rounds_after(self, count: Size) -> [Round] {
+  claim result == @earlier[count..]
+
+  forgotten = @current_round - 1 - @recent.size
+  if count < forgotten { panic("a round was missed") }
+  @recent[count - forgotten..]
+}
 
 // When the current round's token is overdue.
 pub fn Leader.deadline(self) -> Int { @started_at + @timeout }
@@ -89,6 +114,10 @@ pub fn Leader.check_timeout(edit self, now: Int) -> Bool {
 fn Leader.end_round(edit self, take ending: Ending, now: Int) {
   require @announcement is none
 
-  @earlier.push(Round { number: @round(), started_at: @started_at, ended_at: now, ending })
+  round = Round { number: @round(), started_at: @started_at, ended_at: now, ending }
+  if @recent.last() is some(last) and last.ending is not :timed_out { @recent.clear() }
+  @earlier = proof_only(@earlier + [round])
+  @recent.push(round)
+  @current_round += 1
   @started_at = now
 }

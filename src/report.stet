@@ -20,7 +20,7 @@ pub fn Report.new() -> Report { Report {} }
 // are if the latest didn't time out, since its token has overtaken the others, or if the run is
 // over.
 pub fn Report.list_rounds(edit self, run: Simulation, print: fn(take Text)) {
-  for round in run.cluster.leader().earlier[@listed..] {
+  for round in run.cluster.leader().rounds_after(@listed) {
     title = heading(round.number, round.started_at, round.ended_at)
     print("{title}: {outcome(round, @earlier_terms, run)}\n")
     if round.ending is :finished_stage(token) { @earlier_terms = token.sent }

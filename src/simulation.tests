@@ -1,3 +1,4 @@
+import ./leader { Round }
 import ./model
 import ./rewriting
 
@@ -11,6 +12,10 @@ fn run_to_end(text: Str, conditions: Conditions) -> Simulation {
   simulation.run(max_ticks: 1_000_000)
   expect simulation.cluster.leader().announcement is not none
   simulation
+}
+
+fn collect(edit rounds: List<Round>, run: Simulation) {
+  rounds.extend(run.cluster.leader().rounds_after(rounds.size))
 }
 
 const binomial = "symbols a b c\nrule a -> b - c\nformula a^8"
@@ -31,13 +36,14 @@ test "under any faults, a run ends with the model's answer" (
   })
 
   conditions = Conditions { workers, seed, loss, duplicates, max_delay, outages, timeout }
-  var simulation = Simulation(given, conditions)
-  simulation.run(max_ticks: 1_000_000)
+  var simulation = Simulation(given, conditions), rounds = List<Round>()
+  simulation.run(max_ticks: 1_000_000, on_return: run => collect(edit rounds, run))
+  collect(edit rounds, simulation)
 
   announced = simulation.cluster.leader().announcement else panic("it never announced")
   expect simulation.cluster.settled() == model.answer(given)
   expect announced.token.sent == simulation.cluster.workers.sum(member => member.outbox.sent)
-  for round in simulation.cluster.leader().earlier {
+  for round in rounds {
     match round.ending {
       :returned(token) => expect token.sent != token.received or token.woken != []
       :finished_stage(_) => panic("there's only one stage")
@@ -142,10 +148,10 @@ data Counts { sent: Int = 0, received: Int = 0 }
 
 // Runs to the end, and returns each worker's counts as each round passed it, by worker and round.
 // Nothing changes them in the rest of that tick.
-fn Simulation.watch_visits(edit self) -> Map<(Int, Int), Counts> {
+fn Simulation.watch_visits(edit self, on_return: fn(Simulation)) -> Map<(Int, Int), Counts> {
   var visits = Map.of(@cluster.workers, member => ((Int(member.id), 0), Counts {}))
   while @cluster.leader().announcement is none {
-    @tick()
+    @tick(on_return)
     for member in @cluster.workers {
       counts = Counts { sent: member.outbox.sent, received: member.inbox.received }
       _ = visits.get_or_insert((member.id, member.station.last_round), counts)
@@ -157,9 +163,10 @@ fn Simulation.watch_visits(edit self) -> Map<(Int, Int), Counts> {
 
 test "an inconclusive round's reasons are what an onlooker saw" (seed: u64, timeout: ShortTimeout) {
   conditions = Conditions { workers: 3, seed, loss: 30, duplicates: 30, max_delay: 6, timeout }
-  var simulation = Simulation(problem.parse(binomial), conditions)
-  visits = simulation.watch_visits()
-  for round in simulation.cluster.leader().earlier {
+  var simulation = Simulation(problem.parse(binomial), conditions), rounds = List<Round>()
+  visits = simulation.watch_visits(run => collect(edit rounds, run))
+  collect(edit rounds, simulation)
+  for round in rounds {
     :returned(token) = round.ending else continue
     route = [2, 1, 0]
     expect token.sent == route.sum(at => visits[(at, round.number)].sent)
