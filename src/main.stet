@@ -90,9 +90,6 @@ fn main() -> u8 {
     return stop(:bad_input, "line {e.line}, column {e.column}: {e.message}")
   }
 
-  failure = with printer.Pieces = printer.new_queue() {
-    printer.with_printer(lose_output, () => simulate(given, options))
-  }
-
+  failure = printer.with_printer(lose_output, () => simulate(given, options))
   if failure is some(reason) { stop(:unfinished, reason) } else { Exit.finished.code }
 }

@@ -19,7 +19,7 @@ pub fn Report.new() -> Report { Report {} }
 // Prints the rounds that have ended since it was last called. Their lines have to be final. They
 // are if the latest didn't time out, since its token has overtaken the others, or if the run is
 // over.
-pub fn Report.list_rounds(edit self, run: Simulation, print: fn(take Text)) {
+pub fn Report.list_rounds(edit self, run: Simulation, print: fn(Str)) {
   for round in run.cluster.leader().rounds_after(@listed) {
     title = heading(round.number, round.started_at, round.ended_at)
     print("{title}: {outcome(round, @earlier_terms, run)}\n")
@@ -30,7 +30,7 @@ pub fn Report.list_rounds(edit self, run: Simulation, print: fn(take Text)) {
 
 // Prints the rest, once the run is over. Coefficients are shown only after an announcement, since
 // until then they could still change.
-pub fn Report.finish(edit self, run: Simulation, symbols: [Text], print: fn(take Text)) {
+pub fn Report.finish(edit self, run: Simulation, symbols: [Text], print: fn(Str)) {
   claim if not run.cluster.workers[0].has_announced() { coefficients never called }
 
   @list_rounds(run, print)
@@ -87,7 +87,12 @@ fn doubts(token: Token, earlier_terms: Int) -> List<Text> {
 }
 
 fn who_was(workers: [Size]) -> Text {
-  numbers = workers.sorted().map(worker => "{worker}").join(", ")
+  var numbers = ""
+  for at, worker in workers.sorted() {
+    if at > 0 { numbers.add(", ") }
+    numbers.add("{worker}")
+  }
+
   if workers.size == 1 { "worker {numbers} was" } else { "workers {numbers} were" }
 }
 

@@ -18,6 +18,7 @@ pub type Stage {
   // The factors of each rule's pattern, so that trying it doesn't take a step for every symbol.
   factors: List<List<Factor>>,
 }
+  claim every rule in @rules { rule.pattern.size == @places.size }
   claim @factors.size == @rules.size
     and every at, rule in @rules { are_factors(@factors[at], rule.pattern) }
 
@@ -46,6 +47,8 @@ pub fn Stage.new(
   take sources: List<Size>,
   take places: List<Size>,
 ) -> Stage {
+  require rules.all(rule => rule.pattern.size == places.size)
+
   var factors = rules.map(rule => factors_of(rule.pattern)), rules_with = Map<Size, Int>()
   for pattern in factors {
     for factor in pattern { rules_with.increment(factor.symbol) }
@@ -58,10 +61,11 @@ pub fn Stage.new(
 }
 
 fn Stage.first_match(self, monomial: Monomial) -> Size? {
+  require monomial.size == @places.size
   claim result == @rules.find_where(rule => answer.matches(rule.pattern, monomial))
 
-  for at, rule in @rules {
-    if divides(rule.pattern, @factors[at], monomial) { return at }
+  for at, factors in @factors {
+    if factors.all(factor => monomial[factor.symbol] >= factor.power) { return at }
   }
 
   none
@@ -106,14 +110,6 @@ fn apply(rule: Rule, term: Term) -> List<Term> {
       monomial: substitute(term.monomial, rule.pattern, part.monomial),
     }
   })
-}
-
-fn divides(pattern: Monomial, factors: [Factor], monomial: Monomial) -> Bool {
-  require pattern.size == monomial.size
-  proved require are_factors(factors, pattern)
-  claim result == answer.matches(pattern, monomial)
-
-  factors.all(factor => monomial[factor.symbol] >= factor.power)
 }
 
 fn substitute(monomial: Monomial, removed: Monomial, added: Monomial) -> Monomial {

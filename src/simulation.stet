@@ -155,7 +155,7 @@ pub fn Simulation.tick(edit self, on_return: fn(Simulation) = ignore) {
     invariant every at in 0..worker { steps.may_hold_until(@cluster.workers[at], @now + 1) }
 
     if @is_down(worker, @now) { continue }
-    _ = @cluster.act(worker, :work, @now)
+    if not @cluster.workers[worker].pending.is_empty() { _ = @cluster.act(worker, :work, @now) }
     if @cluster.workers[worker].station.held is not none {
       round = @cluster.leader().round()
       _ = @cluster.act(worker, :pass_token, @now)

@@ -8,7 +8,10 @@ fn worker_with(id: Size, workers: Size, share: [Term], hold_limit: HoldLimit? = 
   Worker(id, workers, sum, timeout: 100, hold_limit: hold_limit)
 }
 
-fn stage_with(take rules: List<Rule>) -> Stage { Stage(rules, sources: [0], places: [0]) }
+fn stage_with(take rules: List<Rule>) -> Stage {
+  order = List.filled_by(rules.first()?.pattern.size else 1, symbol => Size(symbol))
+  Stage(rules, sources: order, places: order)
+}
 
 fn stages(count: Size) -> List<Stage> { List.filled(count, stage_with([])) }
 

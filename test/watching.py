@@ -4,6 +4,7 @@ import contextlib
 import os
 import pty
 import select
+import signal
 import subprocess
 import time
 import tty
@@ -11,6 +12,9 @@ import tty
 PROGRAM = os.environ["PROGRAM"]
 PATIENCE = 3  # seconds, which allows for a busy machine
 ENDLESS = "symbols x\nrule x -> 1\nformula x^1000000000000\n"
+
+# If this script was started with Ctrl-C ignored, the program would ignore it too.
+signal.signal(signal.SIGINT, signal.default_int_handler)
 
 
 @contextlib.contextmanager
@@ -32,6 +36,15 @@ with running(ENDLESS, "--hold 10", subprocess.PIPE) as job:
         assert job.stdout.readline().startswith(b"Round %d, " % number)
     job.stdout.close()
     assert job.wait(PATIENCE) == 141 and job.stderr.read() == b""
+
+# Ctrl-C leaves whole lines, even in a pipe that has filled up.
+with running(ENDLESS, "", subprocess.PIPE) as job:
+    assert select.select([job.stdout], [], [], PATIENCE)[0], "nothing was printed"
+    time.sleep(0.2)
+    job.send_signal(signal.SIGINT)
+    job.wait(PATIENCE)
+    for number, line in enumerate(job.stdout, 1):
+        assert line.startswith(b"Round %d, " % number) and line.endswith(b"\n"), line
 
 
 def final_lines(problem, options, ticks):
