@@ -37,6 +37,9 @@ pub type Cluster {
       or (@workers[0].stage == (old @workers)[0].stage + 1 and safety.is_finished(old @workers))
   }
 
+  // What worker 0 has recorded of a round doesn't change once its line is final.
+  claim every method { steps.keeps_verdicts((old @workers)[0], @workers[0]) }
+
   // No part of a stage's formula is ever lost or doubled.
   claim answer.are_answers(@answers, @stages, @formula)
   claim every goal: Goal {

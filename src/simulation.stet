@@ -52,6 +52,19 @@ pub type Simulation {
   claim every method { @conditions == old @conditions }
   claim @now >= 0 and @cluster.workers.size == @conditions.workers
 
+  // Nothing more is recorded of a round once its line is final.
+  claim every method {
+    steps.keeps_verdicts((old @cluster).workers[0], @cluster.workers[0])
+  }
+  claim every method {
+    every round: Size {
+      if steps.is_final(round, (old @cluster).workers[0]) {
+        @overdue.get(round) == (old @overdue).get(round)
+          and @came_back.get(round) == (old @came_back).get(round)
+      }
+    }
+  }
+
   // No worker holds a token for longer than the limit.
   claim all_may_hold_until(@cluster, @now)
   claim every member in @cluster.workers {

@@ -144,6 +144,25 @@ pub spec fn current_round(head: Worker) -> Int {
   if head.leader is some(leader) { leader.earlier.size + 1 } else { 0 }
 }
 
+// A round's line is final once it, or a later one, has ended without timing out.
+pub spec fn is_final(round: Int, head: Worker) -> Bool {
+  head.leader is some(leader)
+    and any ended in leader.earlier { ended.number >= round and ended.ending is not :timed_out }
+}
+
+// It never changes how a round ended, or judges a replaced token whose line is final.
+pub spec fn keeps_verdicts(before: Worker, after: Worker) -> Bool {
+  if before.leader is some(was) {
+    after.leader is some(leader)
+      and was.earlier.is_prefix_of(leader.earlier)
+      and every round: Size {
+        if is_final(round, before) {
+          is_final(round, after) and leader.late.get(round) == was.late.get(round)
+        }
+      }
+  }
+}
+
 // Its terms, its counts and its tokens are all as they were.
 pub spec fn is_unmoved(before: Worker, after: Worker) -> Bool {
   after.stage == before.stage

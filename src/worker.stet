@@ -55,6 +55,14 @@ pub type Worker {
     }
   }
 
+  // A token that ends its own round has overtaken all the others, so none of them is taken again.
+  claim if @leader is some(head) {
+    every round in head.earlier {
+      round.ending is :timed_out or round.number <= @station.last_round
+    }
+  }
+  claim every method { steps.keeps_verdicts(old self, self) }
+
 // `share` is the part of the formula that this worker is responsible for.
 pub fn Worker.new(
   id: Size,
