@@ -1,5 +1,6 @@
 // The command: reads a problem, simulates the workers that solve it, and prints what happened.
 import cli
+import cores
 import io
 import system
 import ./printer { print }
@@ -80,6 +81,9 @@ fn simulate(given: problem.Problem, options: Options) -> Text? {
 }
 
 fn main() -> u8 {
+  // Large formulas are quicker in huge pages, which a program with threads has to ask for.
+  cores.use_huge_pages()
+
   options = cli.read<Options>("algebra") catch e { return cli.report(e) }
   bytes = io.reader_or_stdin(options.file?.path()).read_all() catch e {
     return stop(:bad_input, "{e}")
