@@ -1,11 +1,5 @@
 # Notes
 
-## Open questions
-- With `--hold`, a round's counts can match, with nobody woken, although a worker passed the token on
-  while it was busy with terms of its own. The ticket doesn't say what that round does. By rules 1
-  and 8 it can't end a stage, so it reads "inconclusive: worker 2 was still busy", or "workers 1, 2
-  were still busy". Is that the wording you want?
-
 ## Rules that must always hold
 1. I'm never told that the algebra has finished while a worker still has a term to look at, or a
    term is still on its way to one.

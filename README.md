@@ -47,10 +47,18 @@ Network: 157 packets sent, 8 duplicated, 59 lost; 8 repeated terms ignored
 A round that timed out says where its token was just before it was replaced. If the token spent more
 of that round's ticks in another place, the line adds the place with the most, and how many.
 
+A run that's stopped, by `--max-ticks` or by a rewrite that makes too large a power, still lists the
+rounds that ended, the one that was stopped first, and the network's counts.
+
 It exits with 0 once completion is announced, 1 if the run ended without that, 2 for bad input or
-options, 3 if the output couldn't be written, and 141 if its reader went away.
+options, 3 if the output couldn't be written, and 141 if its reader went away. A write that fails
+stops the run, so piping a long job into `head` ends promptly.
 
 ### Watching a long job
+
+Rounds are printed in order as the run goes, to a terminal, a pipe or a file, each within about a
+second of its line being final. A timed-out round may yet gain "it came back", so its line waits
+until a later round ends without timing out, or the run ends.
 
 A busy worker normally holds the token, so a long job's rounds just time out. With `--hold`, a worker
 that takes the token at tick t passes it on by tick t + TICKS, with its counts as they stand, and goes
@@ -144,7 +152,8 @@ settled. *Completion* is the end of the last stage.
 src/worker.stet has the rules that a worker follows, and src/simulation.stet has the network and the
 faults. src/safety.stet argues that an announcement is never early. src/answer.stet defines the
 right coefficients, and src/ledger.stet argues that the workers get them. src/journey.stet counts
-where a token spends its ticks.
+where a token spends its ticks. src/report.stet words the rounds, and src/printer.stet writes them on
+a second thread.
 
 ## Its limits
 
@@ -190,6 +199,12 @@ of memory.
   or delay it, is only tested.
 - A term that was sent stays on its sender's schedule for resending until it has arrived. A link
   never has more unconfirmed terms than its limit, and others wait only while it's full.
+- Once a round has ended without timing out, nothing that's recorded of it or of an earlier round
+  changes: how it ended, where its token was, or whether and how that came back. That a line is
+  printed only then, or at the end of the run, is only tested.
+- Worker 0's list of rounds has just the last to end, and any that timed out just before it. That
+  nothing else grows with the rounds is only tested.
+- The search for a term's rule finds the first that matches, or none if none does.
 - The report has no table of coefficients unless completion was announced.
 - If a timed-out token spent more ticks in some other place than where it ended, the place with the
   most is picked, and its ticks are counted exactly. Otherwise none is picked. A tie goes to the place
@@ -204,6 +219,11 @@ of memory.
   counted, that it's called lost only if no copy could go on, and when it came back. An onlooker
   watches over 10,000 random runs with every kind of fault, and writes each round's line for itself.
   The same runs check that skipping the ticks in which nothing happens changes nothing.
+- That every round that ended is printed once, in order, and with its final line. The command's
+  rounds are compared with the onlooker's on 1,000 random runs, which finish, reach `--max-ticks` or
+  make too large a power.
+- That lines appear on time, that a failed write stops the run, that memory doesn't grow with the
+  rounds, and that many rules are quick. The scripts in test/ try those on the built program.
 - That a round's counts cover its own stage alone, the tick in which each worker begins a stage, and
   which stage a stopped run names. The onlooker watches 5,000 more runs, of two to four stages.
 - That a busy worker keeps the token until its limit, or with no `--hold`, until it's idle. Also
@@ -221,23 +241,30 @@ plain model's, on random problems with random faults. The model runs each stage 
 own, and retypes its answer as the next one's formula.
 
 That each rule makes terms simpler is checked as it's read, and that powers stay below 2^63 is
-checked on every rewrite. So is that the term and the rule have the same number of symbols.
+checked on every rewrite. So is that the term and the rules have the same number of symbols. That no
+round was forgotten before it was printed is checked whenever rounds are listed.
 
 ## What it costs
 
 - A formula of a million terms that are each rewritten once takes about 3 seconds and 800 MB.
 - Ticks in which nothing happens are skipped, but every worker is simulated in each of the others.
   With 1,000 workers and `--loss 99`, one round takes about half a minute.
+- Heavy loss makes even a small problem slow. The `x^20` above sends 140 million packets with
+  `--workers 100 --loss 90`, and takes about a minute and a half.
 - Packets for a worker that's down are resent throughout its outage, so `--down 1 0 100000000` takes
   about 8 seconds on the first example above, and the longest outage about 5 minutes. It takes longer
   the more packets are waiting for that worker.
-- Every round is kept and printed, and a short `--hold` makes many. With `--workers 1 --delay 1
-  --hold 0`, a million terms that are each rewritten once make 2 million rounds, and 160 MB of output.
+- Every round is printed, and a short `--hold` makes many. With `--workers 1 --delay 1 --hold 0`, a
+  million terms that are each rewritten once make 2 million rounds, and 160 MB of output.
 - On a big ring with long delays, like terms seldom meet before they're rewritten. Expanding the
   20th power of four terms takes 0.1 seconds with `--delay 1000`, but about 12 with 100 workers,
   and far longer with 1,000.
-- Every term stores a power for every symbol, so a sum of 8,000 different symbols takes 2 GB.
+- Memory grows with terms times symbols, since every term stores a power for every symbol. A sum of
+  8,000 different symbols takes 2 GB, and squaring a sum of 800 takes 6 to 7 GB. Rules are stored the
+  same way, so giving each of 10,000 symbols a value takes 5.5 GB, and a few seconds.
 - Each stage takes at least one round, and looks at every term again. A million stages with two terms
-  take about 3 seconds and 570 MB. Each stores its order, so 8,000 stages of 8,000 symbols take 2 GB.
+  take about 2 seconds and 260 MB. Each stores its order, so 8,000 stages of 8,000 symbols take 2 GB.
+- The line that finishes a stage waits for worker 0 to carry its terms into the next. That takes up
+  to a second for a sum of 10,000 symbols on one worker, and longer for a larger one.
 - Every coefficient is padded to the longest, so one of 20,000 digits among 20,000 terms makes
   400 MB of output.
