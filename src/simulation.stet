@@ -163,6 +163,18 @@ pub fn Simulation.tick(edit self, on_return: fn(Simulation) = ignore) {
 
   prove @holders_are_up()
   @deliver_arrivals()
+  @take_steps(on_return)
+  if not @is_down(0, @now) { @check_timeout() }
+  @transmit()
+  if @cluster.leader().announcement is none { @follow_token() }
+  @now += 1
+}
+
+// Each worker that's up rewrites one term, and passes on its token if that's due.
+fn Simulation.take_steps(edit self, on_return: fn(Simulation)) {
+  proved require @holders_are_up()
+  claim if succeeds { @holders_are_up() and all_may_hold_until(@cluster, @now + 1) }
+
   for worker in 0..@conditions.workers {
     invariant @holders_are_up()
     invariant every at in 0..worker { steps.may_hold_until(@cluster.workers[at], @now + 1) }
@@ -175,8 +187,11 @@ pub fn Simulation.tick(edit self, on_return: fn(Simulation) = ignore) {
       if @cluster.leader().round() != round { on_return(self) }
     }
   }
+}
 
-  if not @is_down(0, @now) { @check_timeout() }
+fn Simulation.transmit(edit self) {
+  proved require @holders_are_up(), all_may_hold_until(@cluster, @now + 1)
+  claim @holders_are_up() and all_may_hold_until(@cluster, @now + 1)
 
   // A receipt that isn't lost is back by then, so nothing is resent without cause.
   resend_at = @now + 2 * Int(@conditions.max_delay)
@@ -192,9 +207,6 @@ pub fn Simulation.tick(edit self, on_return: fn(Simulation) = ignore) {
       @carry(id)
     }
   }
-
-  if @cluster.leader().announcement is none { @follow_token() }
-  @now += 1
 }
 
 fn Simulation.is_down(self, worker: Size, tick: Int) -> Bool {
@@ -266,6 +278,9 @@ fn Simulation.deliver(edit self, id: PacketId) {
 }
 
 fn Simulation.check_timeout(edit self) {
+  proved require @holders_are_up(), all_may_hold_until(@cluster, @now + 1)
+  claim @holders_are_up() and all_may_hold_until(@cluster, @now + 1)
+
   if @cluster.leader().announcement is not none or @now < @cluster.leader().deadline() { return }
 
   // Look first, since replacing a token throws away the copy that worker 0 may be resending.
