@@ -196,9 +196,6 @@ fn Simulation.transmit(edit self) {
   // A receipt that isn't lost is back by then, so nothing is resent without cause.
   resend_at = @now + 2 * Int(@conditions.max_delay)
   for worker in 0..@conditions.workers {
-    invariant @holders_are_up()
-    invariant all_may_hold_until(@cluster, @now + 1)
-
     if @is_down(worker, @now) { continue }
     while @cluster.act(worker, :transmit(resend_at), @now) is some(id) {
       invariant @holders_are_up()

@@ -122,14 +122,7 @@ pub fn Polynomial.add_reordered(edit self, sum: [Term], sources: [Size]) {
     @worth(goal) == (old self).worth(goal) + goal.reordered_total(sum, sources)
   }
 
-  for at, term in sum {
-    invariant every monomial: Monomial {
-      @coefficient(monomial)
-        == (old self).coefficient(monomial) + reordered_coefficient_in(sum[..at], sources, monomial)
-    }
-
-    @add(term.reordered(sources))
-  }
+  for term in sum { @add(term.reordered(sources)) }
 }
 
 pub fn Polynomial.take_hardest(edit self) -> Term? {
