@@ -1,10 +1,12 @@
 // These tests run the real main on a simulated machine.
 import random
-import server/scenarios { CommandResult, run_command, start_command, write_file }
+import server/scenarios { CommandResult, run_command, start_command }
 import ./helpers { random_conditions }
 import ./onlooker
 
 const spin: [u8] = embed "../examples/spin.txt"
+const stages: [u8] = embed "../examples/stages.txt"
+const not_utf8: [u8] = [0xff]
 const constant = "symbols a\nformula 7"
 
 const spin_answer = """
@@ -21,10 +23,28 @@ const spin_answer = """
   """
 
 fn with_tool(scene: fn()) {
-  scenarios.run(main, autostart: false, files: [("spin.txt", spin)], scene)
+  files: [(Str, [u8])] = [("spin.txt", spin), ("stages.txt", stages), ("latin.txt", not_utf8)]
+  scenarios.run(main, autostart: false, files: files, scene)
 }
 
-fn refusal(message: Str) -> CommandResult {
+// Checks the exit code, and all that's printed.
+fn expect_run(options: Str, input: Str, expected: CommandResult) {
+  with_tool(() => { expect run_command(options, input: input) == expected })
+}
+
+fn finished(stdout: Str) -> CommandResult { CommandResult { stdout } }
+
+fn out_of_ticks(ticks: Str, stdout: Str) -> CommandResult {
+  stderr = "algebra: completion wasn't announced in {ticks}\n"
+  CommandResult { exit_code: 1, stdout, stderr }
+}
+
+fn overflowed(stdout: Str) -> CommandResult {
+  stderr = "algebra: rewriting made a power above 9223372036854775807\n"
+  CommandResult { exit_code: 1, stdout, stderr }
+}
+
+fn refused(message: Str) -> CommandResult {
   CommandResult { exit_code: 2, stderr: "algebra: {message}\n" }
 }
 
@@ -41,10 +61,11 @@ test "a run with faults explains each round, and then prints the coefficients" w
     Network: 157 packets sent, 8 duplicated, 59 lost; 8 repeated terms ignored
 
     """
-  with_tool(() => {
-    expect run_command("spin.txt --loss 20 --duplicates 10 --down 2 10 60 --timeout 20")
-      == CommandResult { stdout: expected }
-  })
+  expect_run(
+    "spin.txt --loss 20 --duplicates 10 --down 2 10 60 --timeout 20",
+    "",
+    finished(expected),
+  )
 }
 
 test "the coefficients don't depend on the workers or the faults" with scenarios {
@@ -67,10 +88,7 @@ test "a replaced token that comes back clean is reported, and doesn't announce" 
     Network: 8 packets sent, 0 duplicated, 0 lost; 0 repeated terms ignored
 
     """
-  with_tool(() => {
-    expect run_command("--workers 2 --delay 1 --timeout 1", input: constant)
-      == CommandResult { stdout: expected }
-  })
+  expect_run("--workers 2 --delay 1 --timeout 1", constant, finished(expected))
 }
 
 const slow = "symbols a\nrule a -> 1\nformula {List.filled_by(80, n => "a^{n}").join(" + ")}"
@@ -113,13 +131,6 @@ test "a token that outlives a crash isn't said to be lost" with scenarios {
   })
 }
 
-// Checks the whole output for a formula of `a` that no rule rewrites.
-fn expect_output(options: Str, formula: Str, stdout: Str) {
-  with_tool(() => {
-    expect run_command(options, input: "symbols a\nformula {formula}\n") == CommandResult { stdout }
-  })
-}
-
 // Worker 1 goes down with the token at tick 2. If worker 0 is down then too, it misses the receipt,
 // and goes on resending its own copy until the timeout.
 test "a token is lost only if worker 0 isn't still resending it" with scenarios {
@@ -142,7 +153,7 @@ test "a token is lost only if worker 0 isn't still resending it" with scenarios 
 
     """
   options = "--workers 2 --delay 1 --timeout 10 {outage} --down 1 2 15"
-  expect_output(options, "a + a^3 + a^7 + a^11", expected)
+  expect_run(options, "symbols a\nformula a + a^3 + a^7 + a^11\n", finished(expected))
 }
 
 test "a timeout says where the token stayed longest" with scenarios {
@@ -156,7 +167,7 @@ test "a timeout says where the token stayed longest" with scenarios {
     Network: 20 packets sent, 0 duplicated, 8 lost; 0 repeated terms ignored
 
     """
-  expect_output("--down 2 0 79", "7", expected)
+  expect_run("--down 2 0 79", constant, finished(expected))
 }
 
 test "a count of ticks has commas, and comes before the token's return" with scenarios {
@@ -170,7 +181,7 @@ test "a count of ticks has commas, and comes before the token's return" with sce
     Network: 615 packets sent, 0 duplicated, 599 lost; 0 repeated terms ignored
 
     """
-  expect_output("--delay 1 --timeout 1201 --down 2 0 1200", "7", expected)
+  expect_run("--delay 1 --timeout 1201 --down 2 0 1200", constant, finished(expected))
 }
 
 // The token waits 10 ticks for worker 3, and then 10 for worker 2.
@@ -185,7 +196,7 @@ test "of places that tie, the one that the token reached first is given" with sc
     Network: 26 packets sent, 0 duplicated, 10 lost; 0 repeated terms ignored
 
     """
-  expect_output("--delay 1 --timeout 23 --down 3 0 10 --down 2 12 22", "7", expected)
+  expect_run("--delay 1 --timeout 23 --down 3 0 10 --down 2 12 22", constant, finished(expected))
 }
 
 // The token waits 10 ticks for worker 3, and its wait for worker 2 reaches 10 at the timeout.
@@ -200,7 +211,7 @@ test "a place that only ties with the last isn't given" with scenarios {
     Network: 30 packets sent, 0 duplicated, 20 lost; 0 repeated terms ignored
 
     """
-  expect_output("--delay 1 --timeout 21 --down 3 0 10 --down 2 12 40", "7", expected)
+  expect_run("--delay 1 --timeout 21 --down 3 0 10 --down 2 12 40", constant, finished(expected))
 }
 
 // The token waits 9 ticks for worker 3, and then 5 and 7 for worker 2.
@@ -215,7 +226,11 @@ test "separate stays in one place are added together" with scenarios {
     Network: 27 packets sent, 0 duplicated, 11 lost; 0 repeated terms ignored
 
     """
-  expect_output("--delay 1 --timeout 25 --down 3 0 9 --down 2 10 15 --down 2 16 23", "7", expected)
+  expect_run(
+    "--delay 1 --timeout 25 --down 3 0 9 --down 2 10 15 --down 2 16 23",
+    constant,
+    finished(expected),
+  )
 }
 
 test "a token that was lost says where it had stayed" with scenarios {
@@ -236,10 +251,10 @@ test "a token that was lost says where it had stayed" with scenarios {
     Network: 6 packets sent, 0 duplicated, 0 lost; 0 repeated terms ignored
 
     """
-  expect_output(
+  expect_run(
     "--workers 2 --delay 1 --timeout 10 --down 1 7 9",
-    "a + a^3 + a^7 + a^11 + a^12 + a^13 + a^15 + a^16",
-    expected,
+    "symbols a\nformula a + a^3 + a^7 + a^11 + a^12 + a^13 + a^15 + a^16\n",
+    finished(expected),
   )
 }
 
@@ -274,9 +289,7 @@ test "each symbol can be given a value" with scenarios {
     Network: 28 packets sent, 0 duplicated, 0 lost; 0 repeated terms ignored
 
     """
-  with_tool(() => {
-    expect run_command("", input: input) == CommandResult { stdout: expected }
-  })
+  expect_run("", input, finished(expected))
 }
 
 test "of rules that share symbols, the first that matches wins" with scenarios {
@@ -299,9 +312,7 @@ test "of rules that share symbols, the first that matches wins" with scenarios {
     Network: 4 packets sent, 0 duplicated, 0 lost; 0 repeated terms ignored
 
     """
-  with_tool(() => {
-    expect run_command("--workers 2", input: input) == CommandResult { stdout: expected }
-  })
+  expect_run("--workers 2", input, finished(expected))
 }
 
 test "a formula that cancels is 0" with scenarios {
@@ -318,20 +329,7 @@ test "a run that's stopped early prints no coefficients" with scenarios {
     Network: 1 packet sent, 0 duplicated, 0 lost; 0 repeated terms ignored
 
     """
-  with_tool(() => {
-    expect run_command("--max-ticks 1", input: constant) == CommandResult {
-      exit_code: 1,
-      stdout: expected,
-      stderr: "algebra: completion wasn't announced in 1 tick\n",
-    }
-  })
-}
-
-fn expect_overflow(options: Str, input: Str, stdout: Str) {
-  stderr = "algebra: rewriting made a power above 9223372036854775807\n"
-  with_tool(() => {
-    expect run_command(options, input: input) == CommandResult { exit_code: 1, stdout, stderr }
-  })
+  expect_run("--max-ticks 1", constant, out_of_ticks("1 tick", expected))
 }
 
 test "a power that overflows ends the run with no answer" with scenarios {
@@ -341,7 +339,7 @@ test "a power that overflows ends the run with no answer" with scenarios {
     Network: 5 packets sent, 0 duplicated, 0 lost; 0 repeated terms ignored
 
     """
-  expect_overflow("", "symbols a b\nrule a -> b^9223372036854775807\nformula a^2", expected)
+  expect_run("", "symbols a b\nrule a -> b^9223372036854775807\nformula a^2", overflowed(expected))
 }
 
 test "a power that overflows stops the run, and the rounds that ended are listed" with scenarios {
@@ -355,10 +353,10 @@ test "a power that overflows stops the run, and the rounds that ended are listed
     Network: 41 packets sent, 7 duplicated, 4 lost; 1 repeated term ignored
 
     """
-  expect_overflow(
+  expect_run(
     "--workers 3 --timeout 4 --loss 10 --duplicates 20 --seed 2",
     "symbols x y\nrule x -> y^1000000000000000000\nformula x^12\n",
-    expected,
+    overflowed(expected),
   )
 }
 
@@ -376,7 +374,7 @@ test "a run that a power stops names worker 0's stage" with scenarios {
     Network: 53 packets sent, 0 duplicated, 0 lost; 0 repeated terms ignored
 
     """
-  expect_overflow("--workers 3", input, expected)
+  expect_run("--workers 3", input, overflowed(expected))
 }
 
 // At tick 2 the token gets home, and its receipt is the sixth packet. Then worker 0 ends the round,
@@ -390,7 +388,7 @@ test "what comes before an overflow in its own tick counts" with scenarios {
     Network: 6 packets sent, 0 duplicated, 0 lost; 0 repeated terms ignored
 
     """
-  expect_overflow("--workers 2 --delay 1 --hold 0", input, expected)
+  expect_run("--workers 2 --delay 1 --hold 0", input, overflowed(expected))
 }
 
 const may_cancel = """
@@ -407,7 +405,7 @@ test "a power can stop the run before anything is sent" with scenarios {
     Network: 0 packets sent, 0 duplicated, 0 lost; 0 repeated terms ignored
 
     """
-  expect_overflow("--workers 2", may_cancel, expected)
+  expect_run("--workers 2", may_cancel, overflowed(expected))
 }
 
 test "a term that cancels before its power overflows doesn't stop the run" with scenarios {
@@ -419,24 +417,19 @@ test "a term that cancels before its power overflows doesn't stop the run" with 
     Network: 6 packets sent, 0 duplicated, 0 lost; 0 repeated terms ignored
 
     """
-  with_tool(() => {
-    expect run_command("--workers 3", input: may_cancel) == CommandResult { stdout: expected }
-  })
+  expect_run("--workers 3", may_cancel, finished(expected))
 }
 
 test "bad input and options are refused" with scenarios {
-  with_tool(() => {
-    write_file("latin", [u8(0xff)])
-    expect run_command("latin") == refusal("the input isn't UTF-8")
-    expect run_command("x") == refusal(`"x": no such file or folder`)
-    expect run_command("", input: "symbols a\nformula b")
-      == refusal("line 2, column 9: `b` isn't in `symbols`")
-    expect run_command("--workers 0") == refusal("--workers must be 1 to 1000 (see --help)")
-    expect run_command("--loss 100") == refusal("--loss must be 0 to 99 (see --help)")
-    expect run_command("--down 4 1 2")
-      == refusal("--down names a worker that doesn't exist (the first is 0) (see --help)")
-    expect run_command("--down 3 2 2") == refusal("--down has to end after it begins (see --help)")
-  })
+  expect_run("latin.txt", "", refused("the input isn't UTF-8"))
+  expect_run("x", "", refused(`"x": no such file or folder`))
+  expect_run("", "symbols a\nformula b", refused("line 2, column 9: `b` isn't in `symbols`"))
+  expect_run("--workers 0", "", refused("--workers must be 1 to 1000 (see --help)"))
+  expect_run("--loss 100", "", refused("--loss must be 0 to 99 (see --help)"))
+  expect_run("--down 3 2 2", "", refused("--down has to end after it begins (see --help)"))
+
+  no_such_worker = refused("--down names a worker that doesn't exist (the first is 0) (see --help)")
+  expect_run("--down 4 1 2", "", no_such_worker)
 }
 
 test "a reader that goes away ends the tool with 141" with scenarios {
@@ -462,10 +455,7 @@ test "a rule applies only in its own stage" with scenarios {
     Network: 4 packets sent, 0 duplicated, 0 lost; 0 repeated terms ignored
 
     """
-  with_tool(() => {
-    expect run_command("--workers 1 --delay 1 --timeout 100", input: truncate_first)
-      == CommandResult { stdout: expected }
-  })
+  expect_run("--workers 1 --delay 1 --timeout 100", truncate_first, finished(expected))
 }
 
 test "a run that's stopped early names worker 0's stage" with scenarios {
@@ -476,24 +466,12 @@ test "a run that's stopped early names worker 0's stage" with scenarios {
     Network: 4 packets sent, 0 duplicated, 0 lost; 0 repeated terms ignored
 
     """
-  with_tool(() => {
-    expect run_command("--workers 1 --delay 1 --timeout 100 --max-ticks 4", input: truncate_first)
-      == CommandResult {
-        exit_code: 1,
-        stdout: expected,
-        stderr: "algebra: completion wasn't announced in 4 ticks\n",
-      }
-  })
+  expect_run(
+    "--workers 1 --delay 1 --timeout 100 --max-ticks 4",
+    truncate_first,
+    out_of_ticks("4 ticks", expected),
+  )
 }
-
-const eliminate_twice = """
-  symbols s t u m
-  formula s^2 + t^2 + u^2
-  rule s -> -t - u + 4 m^2
-  rule m^4 -> 0
-  then symbols u t s m
-  rule u -> -t - s + 4 m^2
-  """
 
 test "a later stage has its own order and its own counts" with scenarios {
   expected = """
@@ -514,9 +492,7 @@ test "a later stage has its own order and its own counts" with scenarios {
     Network: 96 packets sent, 0 duplicated, 0 lost; 0 repeated terms ignored
 
     """
-  with_tool(() => {
-    expect run_command("", input: eliminate_twice) == CommandResult { stdout: expected }
-  })
+  expect_run("stages.txt", "", finished(expected))
 }
 
 test "faults and timeouts carry on from one stage into the next" with scenarios {
@@ -539,12 +515,11 @@ test "faults and timeouts carry on from one stage into the next" with scenarios 
     Network: 147 packets sent, 41 duplicated, 27 lost; 18 repeated terms ignored
 
     """
-  with_tool(() => {
-    expect run_command(
-      "--loss 20 --duplicates 30 --timeout 20 --down 2 60 90 --seed 83",
-      input: eliminate_twice,
-    ) == CommandResult { stdout: expected }
-  })
+  expect_run(
+    "stages.txt --loss 20 --duplicates 30 --timeout 20 --down 2 60 90 --seed 83",
+    "",
+    finished(expected),
+  )
 }
 
 test "a stage may have no rules, and a late formula feeds the first" with scenarios {
@@ -561,20 +536,22 @@ test "a stage may have no rules, and a late formula feeds the first" with scenar
     Network: 12 packets sent, 0 duplicated, 0 lost; 0 repeated terms ignored
 
     """
-  with_tool(() => {
-    expect run_command("--workers 2 --delay 1", input: input) == CommandResult { stdout: expected }
-  })
+  expect_run("--workers 2 --delay 1", input, finished(expected))
 }
 
 test "an order that leaves out a symbol is refused, and so is a rule that goes against one"
     with scenarios {
   reason = "isn't simpler than the pattern, with the symbols in the order that they're listed"
-  with_tool(() => {
-    expect run_command("", input: "symbols a b c\nformula a\nthen symbols c a\n")
-      == refusal("line 3, column 17: `b` is missing from the new order")
-    expect run_command("", input: "symbols a b\nformula a\nthen symbols b a\nthen\nrule a -> b\n")
-      == refusal("line 5, column 11: `b` {reason}")
-  })
+  expect_run(
+    "",
+    "symbols a b c\nformula a\nthen symbols c a\n",
+    refused("line 3, column 17: `b` is missing from the new order"),
+  )
+  expect_run(
+    "",
+    "symbols a b\nformula a\nthen symbols b a\nthen\nrule a -> b\n",
+    refused("line 5, column 11: `b` {reason}"),
+  )
 }
 
 const binomial = "symbols x a b\nrule x -> a + b\nformula x^6\n"
@@ -599,10 +576,7 @@ test "with --hold, the token keeps moving while the workers are busy" with scena
     Network: 68 packets sent, 0 duplicated, 0 lost; 0 repeated terms ignored
 
     """
-  with_tool(() => {
-    expect run_command("--workers 2 --hold 3", input: binomial)
-      == CommandResult { stdout: expected }
-  })
+  expect_run("--workers 2 --hold 3", binomial, finished(expected))
 }
 
 test "with --hold 0, a token is passed on in the tick in which it arrives" with scenarios {
@@ -625,10 +599,7 @@ test "with --hold 0, a token is passed on in the tick in which it arrives" with 
     Network: 102 packets sent, 0 duplicated, 0 lost; 0 repeated terms ignored
 
     """
-  with_tool(() => {
-    expect run_command("--workers 3 --hold 0 --seed 12", input: binomial)
-      == CommandResult { stdout: expected }
-  })
+  expect_run("--workers 3 --hold 0 --seed 12", binomial, finished(expected))
 }
 
 test "repeats and timeouts don't lengthen a token's hold" with scenarios {
@@ -650,12 +621,11 @@ test "repeats and timeouts don't lengthen a token's hold" with scenarios {
     Network: 851 packets sent, 503 duplicated, 0 lost; 180 repeated terms ignored
 
     """
-  with_tool(() => {
-    expect run_command(
-      "--workers 3 --hold 10 --duplicates 60 --timeout 6 --seed 3",
-      input: trinomial,
-    ) == CommandResult { stdout: expected }
-  })
+  expect_run(
+    "--workers 3 --hold 10 --duplicates 60 --timeout 6 --seed 3",
+    trinomial,
+    finished(expected),
+  )
 }
 
 test "with --hold, a worker that goes down still loses the token" with scenarios {
@@ -675,10 +645,11 @@ test "with --hold, a worker that goes down still loses the token" with scenarios
     Network: 1,477 packets sent, 0 duplicated, 324 lost; 142 repeated terms ignored
 
     """
-  with_tool(() => {
-    expect run_command("--workers 3 --hold 15 --loss 20 --down 1 40 50 --seed 21", input: trinomial)
-      == CommandResult { stdout: expected }
-  })
+  expect_run(
+    "--workers 3 --hold 15 --loss 20 --down 1 40 50 --seed 21",
+    trinomial,
+    finished(expected),
+  )
 }
 
 test "--hold applies in every stage" with scenarios {
@@ -698,10 +669,7 @@ test "--hold applies in every stage" with scenarios {
     Network: 166 packets sent, 0 duplicated, 0 lost; 0 repeated terms ignored
 
     """
-  with_tool(() => {
-    expect run_command("--workers 3 --hold 2 --seed 82", input: input)
-      == CommandResult { stdout: expected }
-  })
+  expect_run("--workers 3 --hold 2 --seed 82", input, finished(expected))
 }
 
 test "with --hold, a run that's stopped early shows its counts growing" with scenarios {
@@ -714,19 +682,13 @@ test "with --hold, a run that's stopped early shows its counts growing" with sce
     Network: 394 packets sent, 0 duplicated, 0 lost; 0 repeated terms ignored
 
     """
-  with_tool(() => {
-    expect run_command("--workers 2 --hold 10 --max-ticks 80", input: trinomial) == CommandResult {
-      exit_code: 1,
-      stdout: expected,
-      stderr: "algebra: completion wasn't announced in 80 ticks\n",
-    }
-  })
+  expect_run("--workers 2 --hold 10 --max-ticks 80", trinomial, out_of_ticks("80 ticks", expected))
 }
 
 test "--hold is from 0 to 1,000,000" with scenarios {
+  out_of_range = refused("--hold must be 0 to 1000000 (see --help)")
+  expect_run("--hold {each(-1, 1_000_001)}", binomial, out_of_range)
   with_tool(() => {
-    expect run_command("--hold {each(-1, 1_000_001)}", input: binomial)
-      == refusal("--hold must be 0 to 1000000 (see --help)")
     expect run_command("--hold {each("1.5", "x")}", input: binomial).exit_code == 2
     expect run_command("--hold 1000000", input: binomial) == run_command("", input: binomial)
     expect run_command("--help").stdout.contains("--hold TICKS")
@@ -748,7 +710,11 @@ test "a worker that's busy with its own terms keeps a round from finishing" with
     Network: 8 packets sent, 0 duplicated, 0 lost; 0 repeated terms ignored
 
     """
-  expect_output("--workers 2 --delay 1 --hold 0", "a + a^3 + a^7 + a^11", expected)
+  expect_run(
+    "--workers 2 --delay 1 --hold 0",
+    "symbols a\nformula a + a^3 + a^7 + a^11\n",
+    finished(expected),
+  )
 }
 
 fn command_line(conditions: Conditions, max_ticks: Int?) -> Text {
