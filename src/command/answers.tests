@@ -1,5 +1,5 @@
 // The report and the coefficients of a problem with one stage.
-import server/scenarios { run_command }
+import server/scenarios { run_command, write_file }
 import ../main { constant, expect_run, finished, with_tool }
 
 const spin_answer = """
@@ -41,6 +41,55 @@ test "the coefficients don't depend on the workers or the faults" with scenarios
     result = run_command("spin.txt {options}")
     expect result.exit_code == 0 and result.stdout.contains("\n\n{spin_answer}\n\n")
   })
+}
+
+test "a file may have comments, stars and several formula lines" with scenarios {
+  text = """
+    # Made-up rules.
+
+    symbols a b2  # hardest first
+    rule a*a -> 2*a*b2 - 1
+    rule b2 ^ 3 -> 0
+    formula -a + 3 a^4 b2
+    formula 7b2 + 5
+
+    """
+  expected = """
+    Round 1, ticks 0-9: inconclusive: counted 4 terms sent but 2 received; worker 0 was woken since the start
+    Round 2, ticks 9-23: inconclusive: workers 1, 2 were woken since round 1
+    Round 3, ticks 23-33: finished: 6 terms sent and received, and nobody was woken
+
+    Final coefficients:
+      -12  a b2^2
+       -1  a
+       10  b2
+        5  1
+
+    Network: 30 packets sent, 0 duplicated, 0 lost; 0 repeated terms ignored
+
+    """
+  with_tool(() => {
+    write_file("problem.txt", text)
+    expect run_command("problem.txt --workers 3") == finished(expected)
+  })
+}
+
+test "a coefficient may be of any size, and repeats don't change it" with scenarios {
+  input = "symbols x a\nrule x -> 10000000000 a - 3\nformula x^3\n"
+  expected = """
+    Round 1, ticks 0-72: inconclusive: workers 0, 1, 2, 3 were woken since the start
+    Round 2, ticks 72-100: finished: 12 terms sent and received, and nobody was woken
+
+    Final coefficients:
+      1000000000000000000000000000000  a^3
+               -900000000000000000000  a^2
+                         270000000000  a
+                                  -27  1
+
+    Network: 71 packets sent, 50 duplicated, 21 lost; 12 repeated terms ignored
+
+    """
+  expect_run("--loss 30 --duplicates 100 --seed 4", input, finished(expected))
 }
 
 test "each symbol can be given a value" with scenarios {

@@ -72,6 +72,33 @@ test "a worker that's busy with its own terms keeps a round from finishing" with
   )
 }
 
+test "every worker that's still busy is named, including worker 0" with scenarios {
+  formula = "a + a^2 + a^3 + a^4 + a^5 + a^6 + a^7 + a^8 + a^9 + a^10 + a^11 + a^12"
+  expected = """
+    Round 1, ticks 0-2: inconclusive: workers 0, 1 were still busy
+    Round 2, ticks 2-4: inconclusive: workers 0, 1 were still busy
+    Round 3, ticks 4-6: finished: 0 terms sent and received, and nobody was woken
+
+    Final coefficients:
+      1  a^12
+      1  a^11
+      1  a^10
+      1  a^9
+      1  a^8
+      1  a^7
+      1  a^6
+      1  a^5
+      1  a^4
+      1  a^3
+      1  a^2
+      1  a
+
+    Network: 12 packets sent, 0 duplicated, 0 lost; 0 repeated terms ignored
+
+    """
+  expect_run("--workers 2 --delay 1 --hold 0", "symbols a\nformula {formula}\n", finished(expected))
+}
+
 test "repeats and timeouts don't lengthen a token's hold" with scenarios {
   expected = """
     Round 1, ticks 0-6: timed out: the token was held by worker 1, which was busy, after 3 ticks on its way to worker 2; it came back at tick 20 and was ignored

@@ -1,6 +1,6 @@
 // Bad input and bad options.
 import server/scenarios
-import ../main { expect_run, refused }
+import ../main { constant, expect_run, refused }
 
 test "bad input and options are refused" with scenarios {
   expect_run("latin.txt", "", refused("the input isn't UTF-8"))
@@ -12,6 +12,12 @@ test "bad input and options are refused" with scenarios {
 
   no_such_worker = refused("--down names a worker that doesn't exist (the first is 0) (see --help)")
   expect_run("--down 4 1 2", "", no_such_worker)
+  expect_run("--workers 3 --down 3 0 10", constant, no_such_worker)
+}
+
+test "a power of 2^63 is refused if it's written" with scenarios {
+  input = "symbols a\nformula a^9223372036854775808\n"
+  expect_run("", input, refused("line 2, column 11: the power is too large"))
 }
 
 test "an order that leaves out a symbol is refused, and so is a rule that goes against one"

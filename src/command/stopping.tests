@@ -45,6 +45,37 @@ test "a run that's stopped early prints no coefficients" with scenarios {
   expect_run("--max-ticks 1", constant, out_of_ticks("1 tick", expected))
 }
 
+test "a run that's stopped before a replaced token is back doesn't say that it came back"
+    with scenarios {
+  expected = """
+    Round 1, ticks 0-1: timed out: the token was on its way to worker 0
+    Round 2, from tick 1: the run was stopped first
+
+    Network: 4 packets sent, 0 duplicated, 0 lost; 0 repeated terms ignored
+
+    """
+  expect_run(
+    "--workers 2 --delay 1 --timeout 1 --max-ticks 2",
+    constant,
+    out_of_ticks("2 ticks", expected),
+  )
+}
+
+test "a run that's stopped just after a replaced token is back says so" with scenarios {
+  expected = """
+    Round 1, ticks 0-1: timed out: the token was on its way to worker 0; it came back at tick 2 looking conclusive, and was ignored
+    Round 2, from tick 1: the run was stopped first
+
+    Network: 7 packets sent, 0 duplicated, 0 lost; 0 repeated terms ignored
+
+    """
+  expect_run(
+    "--workers 2 --delay 1 --timeout 1 --max-ticks 3",
+    constant,
+    out_of_ticks("3 ticks", expected),
+  )
+}
+
 test "a power that overflows ends the run with no answer" with scenarios {
   expected = """
     Round 1, from tick 0: the run was stopped first

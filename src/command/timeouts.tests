@@ -48,6 +48,20 @@ test "a token that worker 0's outage held up isn't said to be on its way" with s
   })
 }
 
+test "a token that waited for worker 0 comes back once it's up" with scenarios {
+  expected = """
+    Round 1, ticks 0-100: timed out: the token was waiting for worker 0, which was down; it came back at tick 102 looking conclusive, and was ignored
+    Round 2, ticks 100-110: finished: 0 terms sent and received, and nobody was woken
+
+    Final coefficients:
+      7  1
+
+    Network: 25 packets sent, 0 duplicated, 10 lost; 0 repeated terms ignored
+
+    """
+  expect_run("--down 0 5 100", constant, finished(expected))
+}
+
 // Worker 1 goes down with one copy of the token, while the other is still on the wire.
 test "a token that outlives a crash isn't said to be lost" with scenarios {
   options = "--workers 2 --delay 100 --duplicates 100 --down 1 30 31 --timeout 40 --seed 15"
