@@ -1,11 +1,21 @@
 // Shared by the tests of several modules.
 import big
 import random
+import ./problem { Problem }
+import ./rewriting
 import ./simulation { Conditions, Outage }
 import ./terms { Monomial, Term }
 
 pub fn term(coefficient: Int, monomial: Monomial) -> Term {
   Term { coefficient: big.Integer.from_int(coefficient), monomial }
+}
+
+// A problem with no rules, all of whose terms belong to one worker. Each keeps it busy for a tick.
+pub fn one_busy_worker(worker: Size, workers: Size, terms: Size) -> Problem {
+  powers = List
+    .filled_by(1000, power => power)
+    .filter(power => rewriting.owner([power], [0], workers) == worker)
+  problem.parse("symbols a\nformula {powers[..terms].map(power => "a^{power}").join(" + ")}")
 }
 
 // Timeouts are short and outages come early, so that they often catch a token.

@@ -1,8 +1,7 @@
 import random
-import ./helpers { random_conditions }
+import ./helpers { one_busy_worker, random_conditions }
 import ./model
 import ./onlooker
-import ./rewriting
 import ./simulation { Conditions }
 
 // All that has been printed. Only a round that timed out may be printed after the tick that ends
@@ -140,10 +139,7 @@ test "every kind of round is met in a later stage, and reported as an onlooker s
 // Each hop takes one tick, so round 1 is replaced at tick 9 and gets home at tick 10. Round 2 gets
 // home at tick 19. Worker 0 is busy until before that, or until after it.
 test "a replaced token's return is dated by its arrival, even if worker 0 is busy" {
-  powers =
-    List.filled_by(1000, power => power).filter(power => rewriting.owner([power], [0], 10) == 0)
-  formula = powers.first_items(each(15, 30)).map(power => "a^{power}").join(" + ")
-  given = problem.parse("symbols a\nformula {formula}")
+  given = one_busy_worker(worker: 0, workers: 10, terms: each(15, 30))
   var run = Simulation(given, Conditions { workers: 10, timeout: 9 }), printed = Transcript {}
   run.run(on_return: now => printed.note_return(now))
   expect printed.whole(run, given.symbols).lines()[0].contains("; it came back at tick 10 ")

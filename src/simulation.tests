@@ -1,3 +1,4 @@
+import ./helpers { one_busy_worker }
 import ./leader { Round }
 import ./model
 import ./rewriting
@@ -5,11 +6,47 @@ import ./rewriting
 type FewWorkers = Int where 1 <= it <= 6
 type ShortDelay = u32 where 1 <= it <= 12
 type ShortTimeout = u32 where 1 <= it <= 100
-type ShortHold = Int where 0 <= it <= 10
+type FewTicks = Int where 0 <= it <= 10
 
-fn run_to_end(text: Str, conditions: Conditions) -> Simulation {
-  var simulation = Simulation(problem.parse(text), conditions)
-  simulation.run(max_ticks: 1_000_000)
+// What a test draws to make its conditions. Each outage is a worker, a start and a length.
+data Faults {
+  seed: u64,
+  workers: FewWorkers,
+  loss: LossPercent,
+  duplicates: Percent,
+  max_delay: ShortDelay,
+  timeout: ShortTimeout?,
+  down: [(u8, u8, u8); 2],
+}
+
+fn Faults.conditions(self, hold_limit: HoldLimit? = none) -> Conditions {
+  Conditions {
+    workers: @workers,
+    seed: @seed,
+    loss: @loss,
+    duplicates: @duplicates,
+    max_delay: @max_delay,
+    outages: outages_from(@down, @workers, unit: 1),
+    timeout: @timeout,
+    hold_limit,
+  }
+}
+
+// Starts and lengths are measured in `unit` ticks.
+fn outages_from(down: [(u8, u8, u8)], workers: FewWorkers, unit: Int) -> List<Outage> {
+  down.map(((worker, start, length)) => {
+    from = Int(start) * unit
+    Outage { worker: worker % workers, from, until: from + Int(length) * unit + 1 }
+  })
+}
+
+fn run_to_end(
+  given: Problem,
+  conditions: Conditions,
+  on_return: fn(Simulation) = ignore,
+) -> Simulation {
+  var simulation = Simulation(given, conditions)
+  simulation.run(1_000_000 * given.stages.size, on_return)
   expect simulation.cluster.leader().announcement is not none
   simulation
 }
@@ -18,26 +55,12 @@ fn collect(edit rounds: List<Round>, run: Simulation) {
   rounds.extend(run.cluster.leader().rounds_after(rounds.size))
 }
 
-const binomial = "symbols a b c\nrule a -> b - c\nformula a^8"
+fn binomial() -> Problem { problem.parse("symbols a b c\nrule a -> b - c\nformula a^8") }
 
-test "under any faults, a run ends with the model's answer" (
-  seed: u64,
-  workers: FewWorkers,
-  loss: LossPercent,
-  duplicates: Percent,
-  max_delay: ShortDelay,
-  timeout: ShortTimeout?,
-  down: [(u8, u8, u8); 2],
-) {
-  var rng = random.new(seed)
+test "under any faults, a run ends with the model's answer" (faults: Faults) {
+  var rng = random.new(faults.seed), rounds = List<Round>()
   given = model.random_problem(edit rng)
-  outages = down.map(((worker, from, ticks)) => {
-    Outage { worker: worker % workers, from, until: Int(from) + ticks + 1 }
-  })
-
-  conditions = Conditions { workers, seed, loss, duplicates, max_delay, outages, timeout }
-  var simulation = Simulation(given, conditions), rounds = List<Round>()
-  simulation.run(max_ticks: 1_000_000, on_return: run => collect(edit rounds, run))
+  simulation = run_to_end(given, faults.conditions(), run => collect(edit rounds, run))
   collect(edit rounds, simulation)
 
   announced = simulation.cluster.leader().announcement else panic("it never announced")
@@ -53,66 +76,29 @@ test "under any faults, a run ends with the model's answer" (
 }
 
 test "under any faults, stages give the answer of running each alone, and no term changes owner" (
-  seed: u64,
-  workers: FewWorkers,
-  loss: LossPercent,
-  duplicates: Percent,
-  max_delay: ShortDelay,
-  timeout: ShortTimeout?,
-  down: [(u8, u8, u8); 2],
+  faults: Faults,
 ) {
-  var rng = random.new(seed)
+  var rng = random.new(faults.seed)
   model.Calculation { given, answer } = model.random_calculation(edit rng)
-  outages = down.map(((worker, from, ticks)) => {
-    Outage { worker: worker % workers, from, until: Int(from) + ticks + 1 }
-  })
-
-  conditions = Conditions { workers, seed, loss, duplicates, max_delay, outages, timeout }
-  var simulation = Simulation(given, conditions)
-  simulation.run(max_ticks: 1_000_000 * given.stages.size)
-  expect simulation.cluster.leader().announcement is not none
+  simulation = run_to_end(given, faults.conditions())
   expect simulation.cluster.settled() == answer
 
   names: List<Text> = ["a", "b", "c"]
   for member in simulation.cluster.workers {
     for part in member.settled.terms() {
       powers = names.map(name => part.monomial[given.symbols.find(name) else panic("it's listed")])
-      expect rewriting.owner(powers, [0, 1, 2], workers) == member.id
+      expect rewriting.owner(powers, [0, 1, 2], faults.workers) == member.id
     }
   }
 }
 
 test "under any faults, a limit on holding the token leaves the answer alone" (
-  seed: u64,
-  workers: FewWorkers,
-  loss: LossPercent,
-  duplicates: Percent,
-  max_delay: ShortDelay,
-  timeout: ShortTimeout?,
-  hold_limit: ShortHold,
-  down: [(u8, u8, u8); 2],
+  faults: Faults,
+  hold_limit: FewTicks,
 ) {
-  var rng = random.new(seed)
+  var rng = random.new(faults.seed)
   model.Calculation { given, answer } = model.random_calculation(edit rng)
-  outages = down.map(((worker, from, ticks)) => {
-    Outage { worker: worker % workers, from, until: Int(from) + ticks + 1 }
-  })
-
-  conditions = Conditions {
-    workers,
-    seed,
-    loss,
-    duplicates,
-    max_delay,
-    outages,
-    timeout,
-    hold_limit,
-  }
-
-  var simulation = Simulation(given, conditions)
-  simulation.run(max_ticks: 1_000_000 * given.stages.size)
-  expect simulation.cluster.leader().announcement is not none
-  expect simulation.cluster.settled() == answer
+  expect run_to_end(given, faults.conditions(hold_limit)).cluster.settled() == answer
 }
 
 // Outages are measured in delays, since a packet that's resent throughout one is real work.
@@ -125,11 +111,7 @@ test "however long its waits are, a run ends with the model's answer" (
 ) {
   var rng = random.new(seed)
   given = model.random_problem(edit rng)
-  outages = down.map(((worker, start, delays)) => {
-    from = Int(start) * max_delay
-    Outage { worker: worker % workers, from, until: from + Int(delays) * max_delay + 1 }
-  })
-
+  outages = outages_from(down, workers, unit: max_delay)
   conditions = Conditions { workers, seed, loss: 30, duplicates: 30, max_delay, outages, timeout }
   var simulation = Simulation(given, conditions)
   simulation.run()
@@ -139,7 +121,7 @@ test "however long its waits are, a run ends with the model's answer" (
 
 test "a run stops before its clock could overflow" {
   outages: List<Outage> = [Outage { worker: 0, from: 0, until: Int.max_value() }]
-  var simulation = Simulation(problem.parse(binomial), Conditions { workers: 1, outages })
+  var simulation = Simulation(binomial(), Conditions { workers: 1, outages })
   simulation.run()
   expect simulation.now == last_tick and simulation.cluster.leader().announcement is none
 }
@@ -163,7 +145,7 @@ fn Simulation.watch_visits(edit self, on_return: fn(Simulation)) -> Map<(Int, In
 
 test "an inconclusive round's reasons are what an onlooker saw" (seed: u64, timeout: ShortTimeout) {
   conditions = Conditions { workers: 3, seed, loss: 30, duplicates: 30, max_delay: 6, timeout }
-  var simulation = Simulation(problem.parse(binomial), conditions), rounds = List<Round>()
+  var simulation = Simulation(binomial(), conditions), rounds = List<Round>()
   visits = simulation.watch_visits(run => collect(edit rounds, run))
   collect(edit rounds, simulation)
   for round in rounds {
@@ -178,19 +160,19 @@ test "an inconclusive round's reasons are what an onlooker saw" (seed: u64, time
 }
 
 test "without faults, nothing is resent" {
-  simulation = run_to_end(binomial, Conditions { workers: 4, max_delay: each(1, 7) })
+  simulation = run_to_end(binomial(), Conditions { workers: 4, max_delay: each(1, 7) })
   expect simulation.traffic.repeated_terms == 0 and simulation.traffic.lost == 0
 }
 
 test "faults change the traffic, and not the answer" {
-  faulty = run_to_end(binomial, Conditions { workers: 4, loss: 30, duplicates: 30, max_delay: 9 })
+  faulty = run_to_end(binomial(), Conditions { workers: 4, loss: 30, duplicates: 30, max_delay: 9 })
   expect faulty.traffic.lost > 0 and faulty.traffic.duplicated > 0
   expect faulty.traffic.repeated_terms > 0
-  expect faulty.cluster.settled() == model.answer(problem.parse(binomial))
+  expect faulty.cluster.settled() == model.answer(binomial())
 }
 
 test "a token gets around a large ring that loses half its packets" {
-  _ = run_to_end(binomial, Conditions { workers: 40, loss: 50 })
+  _ = run_to_end(binomial(), Conditions { workers: 40, loss: 50 })
 }
 
 test "terms that pile up for a worker that's down all arrive in the end" (seed: u64) {
@@ -206,17 +188,10 @@ test "terms that pile up for a worker that's down all arrive in the end" (seed: 
   expect simulation.cluster.settled() == model.answer(problem.parse(text))
 }
 
-// Ten terms that all belong to worker 1 of two, and keep it busy until tick 9.
-const busy_worker_1 = "symbols a\nformula {busy_terms()}"
-
-fn busy_terms() -> Text {
-  powers =
-    List.filled_by(100, power => power).filter(power => rewriting.owner([power], [0], 2) == 1)
-  powers.first_items(10).map(power => "a^{power}").join(" + ")
-}
-
+// Worker 1 of two has ten terms, which keep it busy until tick 9.
 fn first_token_at_timeout(take outages: List<Outage>, timeout: Delay) -> Whereabouts? {
-  run_to_end(busy_worker_1, Conditions { workers: 2, outages, timeout }).overdue.get(1)?.end
+  given = one_busy_worker(worker: 1, workers: 2, terms: 10)
+  run_to_end(given, Conditions { workers: 2, outages, timeout }).overdue.get(1)?.end
 }
 
 test "a replaced token's whereabouts are recorded" {
