@@ -28,21 +28,7 @@ fn Transcript.whole(self, run: Simulation, symbols: [Text]) -> Text {
   @text + rest
 }
 
-// Checks what the report says of each round of a random run, and returns those lines.
-fn checked_rounds(seed: u64) -> List<Text> {
-  var rng = random.new(seed)
-  conditions = random_conditions(edit rng, seed)
-
-  // The random problems are too small to keep a worker busy for long.
-  given = if rng.below(2) == 0 {
-    model.random_problem(edit rng)
-  } else {
-    problem.parse("symbols a b c\nrule a -> b - c\nformula a^5 + a^4 + a^3 + a^2")
-  }
-
-  checked_run(given, conditions, edit rng)
-}
-
+// Checks what the report says of each round, and returns those lines.
 fn checked_run(given: problem.Problem, conditions: Conditions, edit rng: random.Rng) -> List<Text> {
   var run = Simulation(given, conditions), watched = Transcript {}
   seen = onlooker.watch(edit run, conditions, on_return: now => watched.note_return(now))
@@ -66,8 +52,6 @@ fn checked_run(given: problem.Problem, conditions: Conditions, edit rng: random.
   seen
 }
 
-test "every round is reported as an onlooker saw it" (seed: u64) { _ = checked_rounds(seed) }
-
 const kinds: List<Text> = [
   "sent but",
   "was woken since",
@@ -86,12 +70,37 @@ const kinds: List<Text> = [
   "looking conclusive",
 ]
 
+// The kinds that have fewer than 100 lines, in the runs of that many seeds.
+fn rare_kinds<E>(
+  wanted: [Text],
+  seeds: Int,
+  lines_of: fn(u64) -> List<Text> fails E,
+) -> List<Text> {
+  var lines = List<Text>()
+  for seed in 0..seeds { lines.append(lines_of(u64(seed))) }
+  wanted.filter(kind => lines.count(line => line.contains(kind)) < 100)
+}
+
+fn checked_rounds(seed: u64) -> List<Text> {
+  var rng = random.new(seed)
+  conditions = random_conditions(edit rng, seed)
+
+  // The random problems are too small to keep a worker busy for long.
+  given = if rng.below(2) == 0 {
+    model.random_problem(edit rng)
+  } else {
+    problem.parse("symbols a b c\nrule a -> b - c\nformula a^5 + a^4 + a^3 + a^2")
+  }
+
+  checked_run(given, conditions, edit rng)
+}
+
+test "every round is reported as an onlooker saw it" (seed: u64) { _ = checked_rounds(seed) }
+
 // It takes this many runs to meet the rare cases, such as a copy of a token that outlives a crash.
 test "the onlooker's runs meet every kind of round" {
   set_time_limit(120s)
-  var lines = List<Text>()
-  for seed in 0..10_000 { lines.append(checked_rounds(u64(seed))) }
-  expect kinds.filter(kind => lines.count(line => line.contains(kind)) < 100) == []
+  expect rare_kinds(kinds, 10_000, checked_rounds) == []
 }
 
 const there_and_back = """
@@ -114,26 +123,61 @@ fn postpone_outages(edit conditions: Conditions, given: problem.Problem) {
   }
 }
 
-test "every kind of round is met in a later stage, and reported as an onlooker saw it" {
-  set_time_limit(120s)
-  var lines = List<Text>()
-  for seed in 0..5000 {
-    var rng = random.new(u64(seed))
-    var conditions = random_conditions(edit rng, u64(seed))
-    given = if rng.below(2) == 0 {
-      model.random_calculation(edit rng).given
-    } else {
-      problem.parse(there_and_back)
-    }
-
-    postpone_outages(edit conditions, given)
-    seen = checked_run(given, conditions, edit rng)
-    first_end = seen.find_where(line => line.contains("finished")) else panic("the run ended")
-    lines.extend(seen[first_end + 1..])
+// Returns only the lines that follow the first stage.
+fn checked_later_rounds(seed: u64) -> List<Text> {
+  var rng = random.new(seed)
+  var conditions = random_conditions(edit rng, seed)
+  given = if rng.below(2) == 0 {
+    model.random_calculation(edit rng).given
+  } else {
+    problem.parse(there_and_back)
   }
 
-  rare = kinds.filter(kind => lines.count(line => line.contains(kind)) < 100)
-  expect rare == ["were woken since the start"]
+  postpone_outages(edit conditions, given)
+  seen = checked_run(given, conditions, edit rng)
+  first_end = seen.find_where(line => line.contains("finished")) else panic("the run ended")
+  seen[first_end + 1..]
+}
+
+test "every kind of round is met in a later stage, and reported as an onlooker saw it" {
+  set_time_limit(120s)
+  expect rare_kinds(kinds, 5000, checked_later_rounds) == ["were woken since the start"]
+}
+
+// No term is ever sent here, so only a busy worker can make a round inconclusive.
+const own_terms = "symbols a\nformula {List.filled_by(100, n => "a^{n}").join(" + ")}\nthen"
+
+fn checked_rounds_with_hold(seed: u64) -> List<Text> {
+  var rng = random.new(seed)
+  var conditions = random_conditions(edit rng, seed)
+  conditions.hold_limit = rng.below(rng.between(1, 40))
+  given = match rng.below(3) {
+    0 => model.random_calculation(edit rng).given
+    1 => problem.parse(there_and_back)
+    else => problem.parse(own_terms)
+  }
+
+  if rng.below(2) == 0 { postpone_outages(edit conditions, given) }
+  checked_run(given, conditions, edit rng)
+}
+
+test "with a limit on holding, each token is passed on just when it's due, and truly reported" {
+  set_time_limit(120s)
+  all_kinds = kinds + ["was still busy", "were still busy"]
+  expect rare_kinds(all_kinds, 10_000, checked_rounds_with_hold) == []
+}
+
+// A worker that only waits for room on a link has nothing else to do in the tick of its limit.
+test "a limit on holding isn't skipped over while links are full" {
+  terms = List.filled_by(400, n => "a b^{n}").join(" + ")
+  given = problem.parse("symbols a b\nrule a -> 2 b - 1\nformula {terms}")
+  seed = u64(each(0..4))
+  var rng = random.new(seed)
+  _ = checked_run(
+    given,
+    Conditions { workers: 2, seed, max_delay: 1000, hold_limit: 300 },
+    edit rng,
+  )
 }
 
 // Each hop takes one tick, so round 1 is replaced at tick 9 and gets home at tick 10. Round 2 gets
@@ -151,41 +195,4 @@ test "busy workers are named only if there's no other doubt" {
   expect doubts(Token { ..token, busy: [1] }, 0) == ["worker 1 was still busy"]
   expect doubts(Token { ..token, sent: 1 }, 0) == ["counted 1 term sent but 0 received"]
   expect doubts(Token { ..token, woken: [1] }, 0) == ["worker 1 was woken since round 1"]
-}
-
-// No term is ever sent here, so only a busy worker can make a round inconclusive.
-const own_terms = "symbols a\nformula {List.filled_by(100, n => "a^{n}").join(" + ")}\nthen"
-
-test "with a limit on holding, each token is passed on just when it's due, and truly reported" {
-  set_time_limit(120s)
-  var lines = List<Text>()
-  for seed in 0..10_000 {
-    var rng = random.new(u64(seed))
-    var conditions = random_conditions(edit rng, u64(seed))
-    conditions.hold_limit = rng.below(rng.between(1, 40))
-    given = match rng.below(3) {
-      0 => model.random_calculation(edit rng).given
-      1 => problem.parse(there_and_back)
-      else => problem.parse(own_terms)
-    }
-
-    if rng.below(2) == 0 { postpone_outages(edit conditions, given) }
-    lines.append(checked_run(given, conditions, edit rng))
-  }
-
-  all_kinds = kinds + ["was still busy", "were still busy"]
-  expect all_kinds.filter(kind => lines.count(line => line.contains(kind)) < 100) == []
-}
-
-// A worker that only waits for room on a link has nothing else to do in the tick of its limit.
-test "a limit on holding isn't skipped over while links are full" {
-  terms = List.filled_by(400, n => "a b^{n}").join(" + ")
-  given = problem.parse("symbols a b\nrule a -> 2 b - 1\nformula {terms}")
-  seed = u64(each(0..4))
-  var rng = random.new(seed)
-  _ = checked_run(
-    given,
-    Conditions { workers: 2, seed, max_delay: 1000, hold_limit: 300 },
-    edit rng,
-  )
 }
