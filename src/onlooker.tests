@@ -49,13 +49,21 @@ type Onlooker {
   has_overflowed: Bool = false,  // whether a power has stopped the run partway through a tick
 }
 
-// Runs until the end, or until the run is stopped, and returns a line for each round.
+// What a token should bring home. A line doesn't show all of that, such as counts that match.
+pub data Tally { since: Int, sent: Int, received: Int, woken: List<Int> }
+
+pub data Account {
+  lines: List<Text>,     // one for each round
+  tallies: List<Tally>,  // one for each inconclusive round
+}
+
+// Runs until the end, or until the run is stopped.
 pub fn watch(
   edit run: Simulation,
   conditions: Conditions,
   max_ticks: Int? = none,
   on_return: fn(Simulation) = simulation.ignore,
-) -> List<Text> {
+) -> Account {
   slowest_lap = conditions.workers * Int(conditions.max_delay)
   var onlooker = Onlooker {
     conditions,
@@ -72,7 +80,10 @@ pub fn watch(
     onlooker.watch_tick(edit run, on_return)
   }
 
-  List.filled_by(onlooker.laps.size, at => onlooker.line(at + 1))
+  rounds = List.filled_by(onlooker.laps.size, at => at + 1)
+  lines = rounds.map(round => onlooker.line(round))
+  inconclusive = rounds.filter(round => lines[round - 1].contains("inconclusive"))
+  Account { lines, tallies: inconclusive.map(round => onlooker.tally(round)) }
 }
 
 fn Onlooker.watch_tick(edit self, edit run: Simulation, on_return: fn(Simulation)) {
@@ -235,14 +246,28 @@ fn Onlooker.sent(self, round: Int) -> Int {
   @everyone().sum(worker => @visits[(worker, round)].sent - start.sent[worker].sum())
 }
 
+fn Onlooker.woken(self, round: Int) -> List<Int> {
+  since = @laps[round - 1].since
+  @everyone()
+    .filter(worker => @visits[(worker, round)].received > @visits[(worker, since)].received)
+}
+
+// A token counts from the start of the run, and visits the workers from the last to the first.
+fn Onlooker.tally(self, round: Int) -> Tally {
+  Tally {
+    since: @laps[round - 1].since,
+    sent: @everyone().sum(worker => @visits[(worker, round)].sent),
+    received: @everyone().sum(worker => @visits[(worker, round)].received),
+    woken: @woken(round).reversed(),
+  }
+}
+
 fn Onlooker.doubts(self, round: Int) -> List<Text> {
   since = @laps[round - 1].since
   sent = @sent(round)
   start = @starts[@laps[round - 1].stage]
   received = @everyone().sum(worker => @visits[(worker, round)].received - start.received[worker])
-  woken = @everyone()
-    .filter(worker => @visits[(worker, round)].received > @visits[(worker, since)].received)
-    .map(worker => "{worker}")
+  woken = @woken(round).map(worker => "{worker}")
 
   var doubts = List<Text>()
   if sent != received {

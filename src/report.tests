@@ -1,7 +1,7 @@
 import random
 import ./helpers { one_busy_worker, random_conditions }
 import ./model
-import ./onlooker
+import ./onlooker { Tally }
 import ./simulation { Conditions }
 
 // All that has been printed. Only a round that timed out may be printed after the tick that ends
@@ -28,10 +28,25 @@ fn Transcript.whole(self, run: Simulation, symbols: [Text]) -> Text {
   @text + rest
 }
 
+// What the token of the last round to end brought home, if that round was inconclusive.
+fn inconclusive_tally(run: Simulation) -> Tally? {
+  leader = run.cluster.leader()
+  :returned(token) = leader.rounds_after(leader.round() - 2)[0].ending else return none
+  woken = token.woken.map(worker => Int(worker))
+  Tally { since: token.since, sent: token.sent, received: token.received, woken }
+}
+
 // Checks what the report says of each round, and returns those lines.
 fn checked_run(given: problem.Problem, conditions: Conditions, edit rng: random.Rng) -> List<Text> {
-  var run = Simulation(given, conditions), watched = Transcript {}
-  seen = onlooker.watch(edit run, conditions, on_return: now => watched.note_return(now))
+  var run = Simulation(given, conditions), watched = Transcript {}, tallies = List<Tally>()
+  account = onlooker.watch(edit run, conditions, on_return: now => {
+    watched.note_return(now)
+    if inconclusive_tally(now) is some(tally) { tallies.push(tally) }
+  })
+
+  expect tallies == account.tallies
+
+  seen = account.lines
   report = watched.whole(run, given.symbols)
   expect report.cut_text("\n\n").0 == seen.join("\n")
   expect not seen.any(line => line.contains("was lost") and line.contains("came back"))

@@ -126,39 +126,6 @@ test "a run stops before its clock could overflow" {
   expect simulation.now == last_tick and simulation.cluster.leader().announcement is none
 }
 
-data Counts { sent: Int = 0, received: Int = 0 }
-
-// Runs to the end, and returns each worker's counts as each round passed it, by worker and round.
-// Nothing changes them in the rest of that tick.
-fn Simulation.watch_visits(edit self, on_return: fn(Simulation)) -> Map<(Int, Int), Counts> {
-  var visits = Map.of(@cluster.workers, member => ((Int(member.id), 0), Counts {}))
-  while @cluster.leader().announcement is none {
-    @tick(on_return)
-    for member in @cluster.workers {
-      counts = Counts { sent: member.outbox.sent, received: member.inbox.received }
-      _ = visits.get_or_insert((member.id, member.station.last_round), counts)
-    }
-  }
-
-  visits
-}
-
-test "an inconclusive round's reasons are what an onlooker saw" (seed: u64, timeout: ShortTimeout) {
-  conditions = Conditions { workers: 3, seed, loss: 30, duplicates: 30, max_delay: 6, timeout }
-  var simulation = Simulation(binomial(), conditions), rounds = List<Round>()
-  visits = simulation.watch_visits(run => collect(edit rounds, run))
-  collect(edit rounds, simulation)
-  for round in rounds {
-    :returned(token) = round.ending else continue
-    route = [2, 1, 0]
-    expect token.sent == route.sum(at => visits[(at, round.number)].sent)
-    expect token.received == route.sum(at => visits[(at, round.number)].received)
-    expect token.woken == route.filter(
-      at => visits[(at, round.number)].received > visits[(at, token.since)].received
-    )
-  }
-}
-
 test "without faults, nothing is resent" {
   simulation = run_to_end(binomial(), Conditions { workers: 4, max_delay: each(1, 7) })
   expect simulation.traffic.repeated_terms == 0 and simulation.traffic.lost == 0

@@ -160,7 +160,7 @@ test "however a run ends, the command lists each round once, as an onlooker saw 
       input = risky_problem(edit rng)
 
       var run = Simulation(problem.parse(input), conditions)
-      seen = onlooker.watch(edit run, conditions, max_ticks)
+      seen = onlooker.watch(edit run, conditions, max_ticks).lines
       result = run_command(command_line(conditions, max_ticks), input: input)
       expect result.stdout.cut_text("\n\n").0 == seen.join("\n")
 
