@@ -2,17 +2,17 @@
 // from 0, and they may arrive in any order.
 
 // The numbers that have arrived from one sender: all those below `first_gap`, and those that are
-// marked in `window`, which starts there. So the memory that's kept doesn't grow with the run.
-pub type Arrivals { first_gap: Size = 0, window: Deque<Bool> = Deque() }
+// true in `marks`, which starts there. So the memory that's kept doesn't grow with the run.
+pub type Arrivals { first_gap: Size = 0, marks: Deque<Bool> = Deque() }
 
 pub spec fn Arrivals.has(self, number: Int) -> Bool {
-  number < @first_gap or (number < @horizon() and @window.items()[number - @first_gap])
+  number < @first_gap or (number < @horizon() and @marks.items()[number - @first_gap])
 }
 
-pub spec fn Arrivals.count(self) -> Int { @first_gap + @window.items().count(is_here => is_here) }
+pub spec fn Arrivals.count(self) -> Int { @first_gap + @marks.items().count(is_here => is_here) }
 
 // No number from here on has arrived.
-pub spec fn Arrivals.horizon(self) -> Int { @first_gap + @window.items().size }
+pub spec fn Arrivals.horizon(self) -> Int { @first_gap + @marks.items().size }
 
 pub proof fn count_shows_gaps(arrivals: Arrivals) {
   claim arrivals.count() <= arrivals.horizon()
@@ -28,11 +28,11 @@ fn Arrivals.note(edit self, number: Size) -> Bool {
   claim @horizon() == max((old self).horizon(), number + 1)
 
   if number < @first_gap { return false }
-  while @window.size <= number - @first_gap { @window.push_back(false) }
-  if @window[number - @first_gap] { return false }
-  @window.set(number - @first_gap, true)
-  while @window.first() == true {
-    @window.pop_front()
+  while @marks.size <= number - @first_gap { @marks.push_back(false) }
+  if @marks[number - @first_gap] { return false }
+  @marks.set(number - @first_gap, true)
+  while @marks.first() == true {
+    @marks.pop_front()
     @first_gap += 1
   }
 

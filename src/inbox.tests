@@ -13,6 +13,6 @@ test "an inbox agrees with a plain list of what has arrived" (copies: List<(Send
 test "nothing is kept for each term once the gaps are filled" {
   var inbox = Inbox(1)
   for number in reverse 0..1000 { expect inbox.accept(0, number) }
-  expect inbox.from[0].window.is_empty()
+  expect inbox.from[0].marks.is_empty()
   expect not inbox.accept(0, 500)
 }

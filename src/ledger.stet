@@ -29,8 +29,8 @@ spec fn yet_to_reopen(workers: [Worker], stage: Int, sources: [Size], goal: Goal
 pub spec fn stage_worth(workers: [Worker], sources: [Size], goal: Goal) -> Int {
   opaque
 
-  head = workers.first() else return 0
-  worth(workers, goal) + yet_to_reopen(workers, head.stage, sources, goal)
+  worker_0 = workers.first() else return 0
+  worth(workers, goal) + yet_to_reopen(workers, worker_0.stage, sources, goal)
 }
 
 pub spec fn all_settled(workers: [Worker]) -> [Term] {
@@ -240,25 +240,28 @@ pub proof fn step_keeps_stage_worth(
       - steps.reopened(before[at], member, sources, goal)
 }
 
-// Worker 0 becomes `head` by beginning a stage.
+// `worker_0` is what worker 0 becomes by beginning a stage.
 pub proof fn stage_starts_from_settled(
   before: [Worker],
-  head: Worker,
+  worker_0: Worker,
   sources: [Size],
   goal: Goal,
 ) {
-  require is_exchange(before, 0, head, none), is_finished(before), head.stage > before[0].stage
-  require keeps_worth(before[0], head, none, sources, goal)
-  claim stage_worth(before.with_item_at(0, head), sources, goal)
+  require is_exchange(before, 0, worker_0, none),
+    is_finished(before),
+    worker_0.stage > before[0].stage
+  require keeps_worth(before[0], worker_0, none, sources, goal)
+  claim stage_worth(before.with_item_at(0, worker_0), sources, goal)
     == goal.reordered_total(all_settled(before), sources)
 
-  step_keeps_worth(before, 0, head, none, sources, goal)
+  step_keeps_worth(before, 0, worker_0, none, sources, goal)
   all_is_settled_at_end(before, sources, goal)
   all_settled_adds_up(before, sources, goal)
-  prove yet_to_reopen(before, head.stage, sources, goal)
+  prove yet_to_reopen(before, worker_0.stage, sources, goal)
     == before.sum(member => steps.reopening(member, sources, goal))
-  prove yet_to_reopen(before.with_item_at(0, head), head.stage, sources, goal)
-    == yet_to_reopen(before, head.stage, sources, goal) - steps.reopening(before[0], sources, goal)
+  prove yet_to_reopen(before.with_item_at(0, worker_0), worker_0.stage, sources, goal)
+    == yet_to_reopen(before, worker_0.stage, sources, goal)
+      - steps.reopening(before[0], sources, goal)
 }
 
 pub proof fn all_is_pending_at_start(workers: [Worker], sources: [Size], goal: Goal) {

@@ -7,7 +7,9 @@ import ./printer { print }
 import ./problem
 import ./report { Report }
 import ./rewriting
-import ./simulation { Conditions, Delay, LossPercent, Outage, Percent, Simulation, WorkerCount }
+import ./simulation {
+  Conditions, Delay, LossPercent, Outage, Percent, Simulation, Timeout, WorkerCount,
+}
 import ./station { HoldLimit }
 
 // Simplifies a formula on simulated workers, and uses Safra's token to tell when they've finished.
@@ -19,7 +21,7 @@ data Options {
   loss: LossPercent = 0,        // how many packets are lost
   duplicates: Percent = 0,      // how many packets arrive twice
   down: List<(u32, u32, u32)>,  // take a worker down from one tick until another
-  timeout: Delay?,              // when the first token is replaced (default: 4 x workers x delay)
+  timeout: Timeout?,            // when the first token is replaced (default: 4 x workers x delay)
   hold: HoldLimit?,             // the longest that a worker holds the token (default: no limit)
   max_ticks: u32?,              // stop then, even if the work isn't finished
 }

@@ -91,7 +91,7 @@ fn Onlooker.watch_tick(edit self, edit run: Simulation, on_return: fn(Simulation
   round = @laps.size
   if holder(run, round) is some(worker) and @is_down(worker, tick) { @dropped_by = worker }
 
-  head = run.cluster.workers[0].station
+  was_sending = run.cluster.workers[0].station.outgoing?.round == round
   tokens = tokens_on_wire(run)
   passed_before = run.cluster.workers.map(member => Int(member.station.last_round))
   receipts = homeward_receipts(run, round)
@@ -142,7 +142,7 @@ fn Onlooker.watch_tick(edit self, edit run: Simulation, on_return: fn(Simulation
     @laps[round - 1].is_timed_out = true
 
     // The timeout has thrown away worker 0's copy, if no receipt had released it by then.
-    had_copy = head.outgoing?.round == round and receipts.all(id => run.cluster.wire.has(id))
+    had_copy = was_sending and receipts.all(id => run.cluster.wire.has(id))
     if not @is_down(0, tick - 1) {
       place = @place(run, round, tick, had_copy)
       @laps[round - 1].places.push(place)

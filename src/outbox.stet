@@ -4,7 +4,7 @@ import ./terms { Polynomial, Term }
 
 // The most terms that are being sent to one receiver at a time. The rest wait for their turn, or
 // else a worker that's down would be sent all of them again and again.
-const window = 64
+const link_limit = 64
 
 pub data Letter { to: Size, number: Size, term: Term }
 
@@ -37,9 +37,9 @@ pub type Outbox {
     any due in @schedule.items() { due.to == key.0 and due.number == key.1 }
   }
 
-  // A link never has more than its window in flight.
+  // A link never has more than its limit in flight.
   claim @in_flight.size == @sent_to.size and every to, count in @in_flight {
-    count <= window and count == @unconfirmed.entry_list().count(entry => entry.key.0 == to)
+    count <= link_limit and count == @unconfirmed.entry_list().count(entry => entry.key.0 == to)
   }
 
   // A number never changes its meaning.
@@ -92,7 +92,7 @@ pub fn Outbox.has_backlog(self) -> Bool { not @backlog.is_empty() }
 // Each backlog has receipts to come that will move it along. Worker claims this, and Outbox
 // doesn't, since it's false as `confirm` calls `send`.
 pub spec fn Outbox.waits_only_for_full_links(self) -> Bool {
-  every to, waiting in @backlog { @in_flight.get(to) == window and not waiting.is_empty() }
+  every to, waiting in @backlog { @in_flight.get(to) == link_limit and not waiting.is_empty() }
 }
 
 pub fn Outbox.post(edit self, to: Size, take term: Term) {
@@ -102,7 +102,7 @@ pub fn Outbox.post(edit self, to: Size, take term: Term) {
     @posted_worth(goal) == (old self).posted_worth(goal) + goal.worth(old term)
   }
 
-  if @in_flight[to] < window {
+  if @in_flight[to] < link_limit {
     @send(to, term)
   } else {
     edit waiting = @backlog.get_or_insert_by(to, () => Polynomial())
@@ -114,7 +114,7 @@ pub fn Outbox.post(edit self, to: Size, take term: Term) {
 // A term is counted here, once, however often it's transmitted later.
 fn Outbox.send(edit self, to: Size, take term: Term) {
   require to < @sent_to.size
-  proved require @in_flight[to] < window
+  proved require @in_flight[to] < link_limit
   claim @sent == old @sent + 1
   claim @sent_to == (old @sent_to).with_item_at(to, (old @sent_to)[to] + 1)
   claim every goal: Goal {

@@ -29,8 +29,8 @@ test "a term is resent until its receipt comes, and is counted once" {
 // An outbox that has transmitted as many terms to worker 1 as it may.
 fn full_outbox() -> Outbox {
   var outbox = Outbox(2)
-  for _ in 0..window { outbox.post(1, term(1, [0])) }
-  for _ in 0..window { expect outbox.next_letter(0, 10) is not none }
+  for _ in 0..link_limit { outbox.post(1, term(1, [0])) }
+  for _ in 0..link_limit { expect outbox.next_letter(0, 10) is not none }
   outbox
 }
 
@@ -43,16 +43,16 @@ test "a link has room for 64 terms" {
 test "a backlog combines like terms, and each receipt lets its hardest go" {
   var outbox = full_outbox()
   for waiting in [term(1, [1]), term(2, [2]), term(3, [2])] { outbox.post(1, waiting) }
-  expect outbox.has_backlog() and outbox.sent == window and outbox.next_letter(1, 10) is none
+  expect outbox.has_backlog() and outbox.sent == link_limit and outbox.next_letter(1, 10) is none
 
   outbox.confirm(1, 7)
   outbox.confirm(1, 7)
-  expect outbox.next_letter(1, 10) == Letter { to: 1, number: window, term: term(5, [2]) }
+  expect outbox.next_letter(1, 10) == Letter { to: 1, number: link_limit, term: term(5, [2]) }
   expect outbox.has_backlog() and outbox.next_letter(1, 10) is none
 
   outbox.confirm(1, 8)
-  expect outbox.next_letter(1, 10) == Letter { to: 1, number: window + 1, term: term(1, [1]) }
-  expect not outbox.has_backlog() and outbox.sent == window + 2
+  expect outbox.next_letter(1, 10) == Letter { to: 1, number: link_limit + 1, term: term(1, [1]) }
+  expect not outbox.has_backlog() and outbox.sent == link_limit + 2
 }
 
 test "a backlog that cancels is gone" {

@@ -34,15 +34,17 @@ pub fn Report.finish(edit self, run: Simulation, symbols: [Text], print: fn(Str)
   claim if not run.cluster.workers[0].has_announced() { coefficients never called }
 
   @list_rounds(run, print)
-  head = run.cluster.leader()
+  leader = run.cluster.leader()
   stages = run.cluster.stages.size
-  if head.announcement is some(announced) {
-    title = heading(head.round(), head.started_at, announced.tick)
+  if leader.announcement is some(announced) {
+    title = heading(leader.round(), leader.started_at, announced.tick)
     print("{title}: {completion(announced.token, @earlier_terms, stages)}\n\n")
     print(coefficients(run.cluster.settled(), symbols))
   } else {
     stage = if stages == 1 { "" } else { ", in {stage_name(run.cluster.workers[0].stage, stages)}" }
-    print("Round {head.round()}, from tick {head.started_at}: the run was stopped first{stage}\n")
+    print(
+      "Round {leader.round()}, from tick {leader.started_at}: the run was stopped first{stage}\n"
+    )
   }
 
   print("\n{network(run.traffic)}")
@@ -63,7 +65,7 @@ fn outcome(round: Round, earlier_terms: Int, run: Simulation) -> Text {
     :returned(token) => "inconclusive: {doubts(token, earlier_terms).join("; ")}"
     :finished_stage(token) => completion(token, earlier_terms, run.cluster.stages.size)
     :timed_out => {
-      replaced = "timed out: {delay(run.overdue[round.number])}"
+      replaced = "timed out: {travels(run.overdue[round.number])}"
       tick = run.came_back.get(round.number) else return replaced
       "{replaced}; {late_return(tick, run.cluster.leader().late.get(round.number))}"
     }
@@ -96,7 +98,7 @@ fn who_was(workers: [Size]) -> Text {
   if workers.size == 1 { "worker {numbers} was" } else { "workers {numbers} were" }
 }
 
-fn delay(summary: Summary) -> Text {
+fn travels(summary: Summary) -> Text {
   end = "the token was {whereabouts(summary.end)}"
   stay = summary.longest else return end
   "{end}, after {stay.ticks.with_noun("tick", "ticks")} {whereabouts(stay.place)}"

@@ -6,8 +6,8 @@ import ./steps { balance, current_round, is_new, is_stamped, is_step, keeps_coun
 import ./worker { Packet, Worker }
 
 // Worker 0's stage is the current one. A worker that has yet to begin it still has work to do.
-spec fn is_done(member: Worker, head: Worker) -> Bool {
-  member.stage == head.stage and member.is_idle()
+spec fn is_done(member: Worker, worker_0: Worker) -> Bool {
+  member.stage == worker_0.stage and member.is_idle()
 }
 
 // Every worker is idle in the current stage, and every term that was ever sent has been taken in by

@@ -9,6 +9,7 @@ import ./steps
 // Every pair of workers has its own counts, so memory grows with the square of this.
 pub type WorkerCount = Int where 1 <= it <= 1000
 pub type Delay = u32 where it >= 1
+pub type Timeout = u32 where it >= 1
 
 // If every packet were lost, no run could end.
 pub type LossPercent = Int where 0 <= it <= 99
@@ -24,7 +25,7 @@ pub data Conditions {
   duplicates: Percent = 0,
   max_delay: Delay = 1,
   outages: List<Outage> = [],
-  timeout: Delay? = none,  // for the first token
+  timeout: Timeout? = none,  // for the first token
   hold_limit: HoldLimit? = none,
 }
 

@@ -106,7 +106,7 @@ test "however long its waits are, a run ends with the model's answer" (
   seed: u64,
   workers: FewWorkers,
   max_delay: Delay,
-  timeout: Delay?,
+  timeout: Timeout?,
   down: [(u8, u8, u8); 2],
 ) {
   var rng = random.new(seed)
@@ -156,7 +156,7 @@ test "terms that pile up for a worker that's down all arrive in the end" (seed: 
 }
 
 // Worker 1 of two has ten terms, which keep it busy until tick 9.
-fn first_token_at_timeout(take outages: List<Outage>, timeout: Delay) -> Whereabouts? {
+fn first_token_at_timeout(take outages: List<Outage>, timeout: Timeout) -> Whereabouts? {
   given = one_busy_worker(worker: 1, workers: 2, terms: 10)
   run_to_end(given, Conditions { workers: 2, outages, timeout }).overdue.get(1)?.end
 }

@@ -140,13 +140,13 @@ pub spec fn keeps_to(stages: Int, before: Worker, after: Worker) -> Bool {
     and if after.has_announced() and not before.has_announced() { after.stage + 1 == stages }
 }
 
-pub spec fn current_round(head: Worker) -> Int {
-  if head.leader is some(leader) { leader.earlier.size + 1 } else { 0 }
+pub spec fn current_round(worker_0: Worker) -> Int {
+  if worker_0.leader is some(leader) { leader.earlier.size + 1 } else { 0 }
 }
 
 // A round's line is final once it, or a later one, has ended without timing out.
-pub spec fn is_final(round: Int, head: Worker) -> Bool {
-  head.leader is some(leader)
+pub spec fn is_final(round: Int, worker_0: Worker) -> Bool {
+  worker_0.leader is some(leader)
     and any ended in leader.earlier { ended.number >= round and ended.ending is not :timed_out }
 }
 
@@ -218,12 +218,12 @@ pub spec fn may_hold_until(member: Worker, tick: Int) -> Bool {
   }
 }
 
-pub spec fn is_fresh(token: Token, head: Worker) -> Bool {
-  head.id == 0
-    and token.round == current_round(head)
-    and token.stage == head.stage
-    and token.unvisited == head.ring_size()
-    and token.since == head.station.last_round
+pub spec fn is_fresh(token: Token, worker_0: Worker) -> Bool {
+  worker_0.id == 0
+    and token.round == current_round(worker_0)
+    and token.stage == worker_0.stage
+    and token.unvisited == worker_0.ring_size()
+    and token.since == worker_0.station.last_round
     and token.sent == token.received
 }
 

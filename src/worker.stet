@@ -46,8 +46,8 @@ pub type Worker {
   }
 
   // The leader only sends the current round's token, and never goes back to an earlier round.
-  claim if @leader is some(head) and @station.outgoing is some(token) {
-    token.round == head.round()
+  claim if @leader is some(leader) and @station.outgoing is some(token) {
+    token.round == leader.round()
   }
   claim every method {
     if old @leader is some(before) {
@@ -56,8 +56,8 @@ pub type Worker {
   }
 
   // A token that ends its own round has overtaken all the others, so none of them is taken again.
-  claim if @leader is some(head) {
-    every round in head.earlier {
+  claim if @leader is some(leader) {
+    every round in leader.earlier {
       round.ending is :timed_out or round.number <= @station.last_round
     }
   }
