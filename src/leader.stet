@@ -1,7 +1,7 @@
 // The extra duties of worker 0, which starts each round of the token and judges it.
 import ./station { Token }
 
-pub type Ending = returned(Token) | finished_stage(Token) | timed_out
+pub type Ending = inconclusive(Token) | finished_stage(Token) | timed_out
 
 // What worker 0 has to start once it has judged a token. A stage starts with a new round.
 pub type Next = nothing | round | stage
@@ -85,7 +85,7 @@ pub fn Leader.judge(edit self, take token: Token, now: Int, is_last_stage: Bool)
   }
 
   if not token.is_conclusive() {
-    @end_round(:returned(token), now)
+    @end_round(:inconclusive(token), now)
     :round
   } else if is_last_stage {
     @announcement = Homecoming { token, tick: now }

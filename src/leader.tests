@@ -16,7 +16,7 @@ test "an inconclusive token is recorded, and starts a new round" {
   token = each(Token { ..clean_token(1), sent: 4 }, Token { ..clean_token(1), woken: [1] })
   expect leader.judge(token, 7, is_last_stage: each(true, false)) == :round
   expect leader.rounds_after(0)
-    == [Round { number: 1, started_at: 0, ended_at: 7, ending: :returned(token) }]
+    == [Round { number: 1, started_at: 0, ended_at: 7, ending: :inconclusive(token) }]
   expect leader.round() == 2 and leader.announcement is none
 }
 

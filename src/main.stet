@@ -71,15 +71,18 @@ fn lose_output(error: io.Error) -> u8 {
 
 // Prints the report as the run goes. Returns why the run didn't finish, or none if it did.
 fn simulate(given: problem.Problem, options: Options) -> Text? {
-  var world = Simulation(given, options.conditions()), story = Report(), failure: Text? = none
+  var simulation = Simulation(given, options.conditions()), report = Report(), failure: Text? = none
   max_ticks = options.max_ticks.map(ticks => Int(ticks))
-  world.run(max_ticks, run => story.list_rounds(run, print)) catch rewriting.PowerTooLarge(_) {
+  simulation.run(
+    max_ticks,
+    so_far => report.list_rounds(so_far, print),
+  ) catch rewriting.PowerTooLarge(_) {
     failure = "rewriting made a power above {Int.max_value()}"
   }
 
-  story.finish(world, given.symbols, print)
-  if world.cluster.leader().announcement is not none { return none }
-  failure else "completion wasn't announced in {world.now.with_noun("tick", "ticks")}"
+  report.finish(simulation, given.symbols, print)
+  if simulation.cluster.leader().announcement is not none { return none }
+  failure else "completion wasn't announced in {simulation.now.with_noun("tick", "ticks")}"
 }
 
 fn main() -> u8 {

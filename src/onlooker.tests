@@ -27,11 +27,11 @@ data Start {
   received: List<Int>,
 }
 
-fn start_after(rounds: Int, run: Simulation) -> Start {
+fn start_after(rounds: Int, simulation: Simulation) -> Start {
   Start {
     rounds,
-    sent: run.cluster.workers.map(member => member.outbox.sent_to),
-    received: run.cluster.workers.map(member => member.inbox.received),
+    sent: simulation.cluster.workers.map(member => member.outbox.sent_to),
+    received: simulation.cluster.workers.map(member => member.inbox.received),
   }
 }
 
@@ -59,25 +59,25 @@ pub data Account {
 
 // Runs until the end, or until the run is stopped.
 pub fn watch(
-  edit run: Simulation,
+  edit simulation: Simulation,
   conditions: Conditions,
   max_ticks: Int? = none,
-  on_return: fn(Simulation) = simulation.ignore,
+  on_lines_final: fn(Simulation) = simulation.ignore,
 ) -> Account {
   slowest_lap = conditions.workers * Int(conditions.max_delay)
   var onlooker = Onlooker {
     conditions,
-    stages: run.cluster.stages.size,
-    starts: [start_after(0, run)],
+    stages: simulation.cluster.stages.size,
+    starts: [start_after(0, simulation)],
     told: List.filled(conditions.workers, 0),
     patience: if conditions.timeout is some(ticks) { Int(ticks) } else { 4 * slowest_lap },
-    visits: Map.of(run.cluster.workers, member => ((Int(member.id), 0), Visit {})),
+    visits: Map.of(simulation.cluster.workers, member => ((Int(member.id), 0), Visit {})),
   }
 
   while onlooker.laps[onlooker.laps.size - 1].until is none {
-    expect run.now < 1_000_000 and run.cluster.leader().announcement is none
-    if onlooker.has_overflowed or run.now == max_ticks { break }
-    onlooker.watch_tick(edit run, on_return)
+    expect simulation.now < 1_000_000 and simulation.cluster.leader().announcement is none
+    if onlooker.has_overflowed or simulation.now == max_ticks { break }
+    onlooker.watch_tick(edit simulation, on_lines_final)
   }
 
   rounds = List.filled_by(onlooker.laps.size, at => at + 1)
@@ -86,31 +86,31 @@ pub fn watch(
   Account { lines, tallies: inconclusive.map(round => onlooker.tally(round)) }
 }
 
-fn Onlooker.watch_tick(edit self, edit run: Simulation, on_return: fn(Simulation)) {
-  tick = run.now
+fn Onlooker.watch_tick(edit self, edit simulation: Simulation, on_lines_final: fn(Simulation)) {
+  tick = simulation.now
   round = @laps.size
-  if holder(run, round) is some(worker) and @is_down(worker, tick) { @dropped_by = worker }
+  if holder(simulation, round) is some(worker) and @is_down(worker, tick) { @dropped_by = worker }
 
-  was_sending = run.cluster.workers[0].station.outgoing?.round == round
-  tokens = tokens_on_wire(run)
-  passed_before = run.cluster.workers.map(member => Int(member.station.last_round))
-  receipts = homeward_receipts(run, round)
+  was_sending = simulation.cluster.workers[0].station.outgoing?.round == round
+  tokens = tokens_on_wire(simulation)
+  passed_before = simulation.cluster.workers.map(member => Int(member.station.last_round))
+  receipts = homeward_receipts(simulation, round)
   stage = @starts.size - 1
-  news = news_of_stage(run, @starts[stage])
-  run.tick(on_return) catch rewriting.PowerTooLarge(_) { @has_overflowed = true }
+  news = news_of_stage(simulation, @starts[stage])
+  simulation.tick(on_lines_final) catch rewriting.PowerTooLarge(_) { @has_overflowed = true }
   for (id, worker) in news {
-    if not run.cluster.wire.has(id) and not @is_down(worker, tick) { @told[worker] = stage }
+    if not simulation.cluster.wire.has(id) and not @is_down(worker, tick) { @told[worker] = stage }
   }
 
   @holdings = @holdings.filter((worker, _) => not @is_down(worker, tick))
   for (id, worker, arrived) in tokens {
-    if run.cluster.wire.has(id) or @is_down(worker, tick) { continue }
+    if simulation.cluster.wire.has(id) or @is_down(worker, tick) { continue }
     if arrived <= (@holdings.get(worker)?.round else passed_before[worker]) { continue }
     @holdings[worker] = Holding { round: arrived, from: tick }
     if worker == 0 and arrived < round and not @returns.has(arrived) { @returns[arrived] = tick }
   }
 
-  for worker, member in run.cluster.workers {
+  for worker, member in simulation.cluster.workers {
     passed = Int(member.station.last_round)
     if @has_overflowed and passed == passed_before[worker] { continue }  // It may have had no turn.
     is_busy = not (member.is_idle() or member.stage > stage)
@@ -132,19 +132,19 @@ fn Onlooker.watch_tick(edit self, edit run: Simulation, on_return: fn(Simulation
     @laps[round - 1].until = tick
     if @doubts(round).is_empty() {
       if @starts.size == @stages { return }
-      @starts.push(start_after(round, run))
+      @starts.push(start_after(round, simulation))
       @told[0] += 1
     }
 
     @start_lap(tick)
-  } else if is_overdue and not @is_down(0, tick) and holder(run, round) != 0 {
+  } else if is_overdue and not @is_down(0, tick) and holder(simulation, round) != 0 {
     @laps[round - 1].until = tick
     @laps[round - 1].is_timed_out = true
 
     // The timeout has thrown away worker 0's copy, if no receipt had released it by then.
-    had_copy = was_sending and receipts.all(id => run.cluster.wire.has(id))
+    had_copy = was_sending and receipts.all(id => simulation.cluster.wire.has(id))
     if not @is_down(0, tick - 1) {
-      place = @place(run, round, tick, had_copy)
+      place = @place(simulation, round, tick, had_copy)
       @laps[round - 1].places.push(place)
     }
 
@@ -152,9 +152,9 @@ fn Onlooker.watch_tick(edit self, edit run: Simulation, on_return: fn(Simulation
     @start_lap(tick)
   }
 
-  expect run.cluster.workers.all(member => member.stage == @told[member.id])
+  expect simulation.cluster.workers.all(member => member.stage == @told[member.id])
   if @has_overflowed { return }
-  place = @place(run, @laps.size, tick)
+  place = @place(simulation, @laps.size, tick)
   @laps[@laps.size - 1].places.push(place)
 }
 
@@ -177,8 +177,8 @@ fn Onlooker.is_down(self, worker: Int, tick: Int) -> Bool {
 }
 
 // The id and the receiver of each token and term on the wire that was first sent in this stage.
-fn news_of_stage(run: Simulation, start: Start) -> List<(Size, Size)> {
-  run.cluster.wire.filter_map((id, packet) => {
+fn news_of_stage(simulation: Simulation, start: Start) -> List<(Size, Size)> {
+  simulation.cluster.wire.filter_map((id, packet) => {
     match packet.body {
       :token(token) if token.round > start.rounds => (id, packet.to)
       :term(number, _, _) if number >= start.sent[packet.from][packet.to] => (id, packet.to)
@@ -189,8 +189,8 @@ fn news_of_stage(run: Simulation, start: Start) -> List<(Size, Size)> {
 
 // The id, the receiver and the round of each token that's on the wire. Those that arrive in the
 // same tick do so in this order.
-fn tokens_on_wire(run: Simulation) -> List<(Size, Size, Size)> {
-  run.cluster.wire
+fn tokens_on_wire(simulation: Simulation) -> List<(Size, Size, Size)> {
+  simulation.cluster.wire
     .filter_map((id, packet) => {
       if packet.body is :token(token) { (id, packet.to, token.round) } else { none }
     })
@@ -198,31 +198,37 @@ fn tokens_on_wire(run: Simulation) -> List<(Size, Size, Size)> {
 }
 
 // The ids of the receipts for this round's token that are on the wire to worker 0.
-fn homeward_receipts(run: Simulation, round: Int) -> List<Size> {
-  run.cluster.wire
+fn homeward_receipts(simulation: Simulation, round: Int) -> List<Size> {
+  simulation.cluster.wire
     .filter((_, packet) => packet.to == 0 and packet.body == :token_receipt(round))
     .keys()
 }
 
-fn holder(run: Simulation, round: Int) -> Int? {
-  run.cluster.workers.find_where(member => member.station.held?.round == round)
+fn holder(simulation: Simulation, round: Int) -> Int? {
+  simulation.cluster.workers.find_where(member => member.station.held?.round == round)
 }
 
 // `had_copy` is whether worker 0 was still sending the token when it replaced it.
-fn Onlooker.place(self, run: Simulation, round: Int, tick: Int, had_copy: Bool = false) -> Text {
-  if holder(run, round) is some(worker) {
-    expect not run.cluster.workers[worker].is_idle() and not @is_down(worker, tick)
+fn Onlooker.place(
+  self,
+  simulation: Simulation,
+  round: Int,
+  tick: Int,
+  had_copy: Bool = false,
+) -> Text {
+  if holder(simulation, round) is some(worker) {
+    expect not simulation.cluster.workers[worker].is_idle() and not @is_down(worker, tick)
     return "held by worker {worker}, which was busy"
   }
 
   // A copy that's meant for a worker that has already passed the token on is of no use.
   left = @conditions.workers - @visits.count((key, _) => key.1 == round)
   next = left - 1
-  is_on_wire = run.cluster.wire.any((_, packet) => {
+  is_on_wire = simulation.cluster.wire.any((_, packet) => {
     packet.body is :token(token) and token.round == round and token.unvisited == left
   })
 
-  resender = run.cluster.workers.find_where(member => {
+  resender = simulation.cluster.workers.find_where(member => {
     (member.station.outgoing is some(token) and token.round == round and token.unvisited == left)
       or (member.id == 0 and had_copy and left == @conditions.workers)
   })

@@ -19,10 +19,10 @@ pub fn Report.new() -> Report { Report {} }
 // Prints the rounds that have ended since it was last called. Their lines have to be final. They
 // are if the latest didn't time out, since its token has overtaken the others, or if the run is
 // over.
-pub fn Report.list_rounds(edit self, run: Simulation, print: fn(Str)) {
-  for round in run.cluster.leader().rounds_after(@listed) {
+pub fn Report.list_rounds(edit self, simulation: Simulation, print: fn(Str)) {
+  for round in simulation.cluster.leader().rounds_after(@listed) {
     title = heading(round.number, round.started_at, round.ended_at)
-    print("{title}: {outcome(round, @earlier_terms, run)}\n")
+    print("{title}: {outcome(round, @earlier_terms, simulation)}\n")
     if round.ending is :finished_stage(token) { @earlier_terms = token.sent }
     @listed += 1
   }
@@ -30,24 +30,29 @@ pub fn Report.list_rounds(edit self, run: Simulation, print: fn(Str)) {
 
 // Prints the rest, once the run is over. Coefficients are shown only after an announcement, since
 // until then they could still change.
-pub fn Report.finish(edit self, run: Simulation, symbols: [Text], print: fn(Str)) {
-  claim if not run.cluster.workers[0].has_announced() { coefficients never called }
+pub fn Report.finish(edit self, simulation: Simulation, symbols: [Text], print: fn(Str)) {
+  claim if not simulation.cluster.workers[0].has_announced() { coefficients never called }
 
-  @list_rounds(run, print)
-  leader = run.cluster.leader()
-  stages = run.cluster.stages.size
+  @list_rounds(simulation, print)
+  leader = simulation.cluster.leader()
+  stages = simulation.cluster.stages.size
   if leader.announcement is some(announced) {
     title = heading(leader.round(), leader.started_at, announced.tick)
     print("{title}: {completion(announced.token, @earlier_terms, stages)}\n\n")
-    print(coefficients(run.cluster.settled(), symbols))
+    print(coefficients(simulation.cluster.settled(), symbols))
   } else {
-    stage = if stages == 1 { "" } else { ", in {stage_name(run.cluster.workers[0].stage, stages)}" }
+    stage = if stages == 1 {
+      ""
+    } else {
+      ", in {stage_name(simulation.cluster.workers[0].stage, stages)}"
+    }
+
     print(
       "Round {leader.round()}, from tick {leader.started_at}: the run was stopped first{stage}\n"
     )
   }
 
-  print("\n{network(run.traffic)}")
+  print("\n{network(simulation.traffic)}")
 }
 
 fn heading(round: Size, from: Int, to: Int) -> Text { "Round {round}, ticks {from}-{to}" }
@@ -60,14 +65,14 @@ fn completion(token: Token, earlier_terms: Int, stages: Size) -> Text {
   "finished{stage}: {counted} sent and received, and nobody was woken"
 }
 
-fn outcome(round: Round, earlier_terms: Int, run: Simulation) -> Text {
+fn outcome(round: Round, earlier_terms: Int, simulation: Simulation) -> Text {
   match round.ending {
-    :returned(token) => "inconclusive: {doubts(token, earlier_terms).join("; ")}"
-    :finished_stage(token) => completion(token, earlier_terms, run.cluster.stages.size)
+    :inconclusive(token) => "inconclusive: {doubts(token, earlier_terms).join("; ")}"
+    :finished_stage(token) => completion(token, earlier_terms, simulation.cluster.stages.size)
     :timed_out => {
-      replaced = "timed out: {travels(run.overdue[round.number])}"
-      tick = run.came_back.get(round.number) else return replaced
-      "{replaced}; {late_return(tick, run.cluster.leader().late.get(round.number))}"
+      replaced = "timed out: {travels(simulation.overdue[round.number])}"
+      tick = simulation.came_back.get(round.number) else return replaced
+      "{replaced}; {comeback(tick, simulation.cluster.leader().late.get(round.number))}"
     }
   }
 }
@@ -114,7 +119,7 @@ fn whereabouts(place: Whereabouts) -> Text {
 }
 
 // A token isn't judged if a newer one, or a crash, takes it away while worker 0 is still busy.
-fn late_return(tick: Int, judged: Token?) -> Text {
+fn comeback(tick: Int, judged: Token?) -> Text {
   looks = if judged is some(token) and token.is_conclusive() { " looking conclusive," } else { "" }
   "it came back at tick {tick}{looks} and was ignored"
 }

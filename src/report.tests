@@ -8,62 +8,62 @@ import ./simulation { Conditions }
 // it.
 type Transcript { report: Report = Report {}, text: Text = "" }
 
-fn only_last_returned(lines: [Str]) -> Bool {
+fn all_but_last_timed_out(lines: [Str]) -> Bool {
   lines.find_where(line => not line.contains("timed out")) == lines.size - 1
 }
 
-fn Transcript.note_return(edit self, run: Simulation) {
+fn Transcript.note_final_lines(edit self, simulation: Simulation) {
   var added = ""
-  @report.list_rounds(run, line => added.add(line))
+  @report.list_rounds(simulation, line => added.add(line))
   lines = added.lines()
-  expect only_last_returned(lines) and lines[lines.size - 1].contains("-{run.now}: ")
+  expect all_but_last_timed_out(lines) and lines[lines.size - 1].contains("-{simulation.now}: ")
   @text.add(added)
 }
 
 // The whole report, if the run goes no further.
-fn Transcript.whole(self, run: Simulation, symbols: [Text]) -> Text {
+fn Transcript.whole(self, simulation: Simulation, symbols: [Text]) -> Text {
   var report = copy @report, rest = ""
-  report.finish(run, symbols, piece => rest.add(piece))
-  expect only_last_returned(rest.cut_text("\n\n").0.lines())
+  report.finish(simulation, symbols, piece => rest.add(piece))
+  expect all_but_last_timed_out(rest.cut_text("\n\n").0.lines())
   @text + rest
 }
 
 // What the token of the last round to end brought home, if that round was inconclusive.
-fn inconclusive_tally(run: Simulation) -> Tally? {
-  leader = run.cluster.leader()
-  :returned(token) = leader.rounds_after(leader.round() - 2)[0].ending else return none
+fn inconclusive_tally(simulation: Simulation) -> Tally? {
+  leader = simulation.cluster.leader()
+  :inconclusive(token) = leader.rounds_after(leader.round() - 2)[0].ending else return none
   woken = token.woken.map(worker => Int(worker))
   Tally { since: token.since, sent: token.sent, received: token.received, woken }
 }
 
 // Checks what the report says of each round, and returns those lines.
 fn checked_run(given: problem.Problem, conditions: Conditions, edit rng: random.Rng) -> List<Text> {
-  var run = Simulation(given, conditions), watched = Transcript {}, tallies = List<Tally>()
-  account = onlooker.watch(edit run, conditions, on_return: now => {
-    watched.note_return(now)
-    if inconclusive_tally(now) is some(tally) { tallies.push(tally) }
+  var simulation = Simulation(given, conditions), watched = Transcript {}, tallies = List<Tally>()
+  account = onlooker.watch(edit simulation, conditions, on_lines_final: so_far => {
+    watched.note_final_lines(so_far)
+    if inconclusive_tally(so_far) is some(tally) { tallies.push(tally) }
   })
 
   expect tallies == account.tallies
 
   seen = account.lines
-  report = watched.whole(run, given.symbols)
+  report = watched.whole(simulation, given.symbols)
   expect report.cut_text("\n\n").0 == seen.join("\n")
   expect not seen.any(line => line.contains("was lost") and line.contains("came back"))
 
   // The onlooker takes every tick. The command's way of running has to come to the very same, and
   // stop at just the tick that it's told to.
   var unwatched = Simulation(given, conditions), printed = Transcript {}
-  pause = rng.below(run.now)
-  unwatched.run(max_ticks: pause, on_return: now => printed.note_return(now))
+  pause = rng.below(simulation.now)
+  unwatched.run(max_ticks: pause, on_lines_final: so_far => printed.note_final_lines(so_far))
   expect unwatched.now == pause
   stopped = printed.whole(unwatched, given.symbols)
   stages = given.stages.size
   stage = if stages > 1 { ", in stage {stopped.count("finished") + 1} of {stages}" } else { "" }
   expect stopped.contains("the run was stopped first{stage}\n\nNetwork: ")
 
-  unwatched.run(on_return: now => printed.note_return(now))
-  expect printed.whole(unwatched, given.symbols) == report and unwatched.now == run.now
+  unwatched.run(on_lines_final: so_far => printed.note_final_lines(so_far))
+  expect printed.whole(unwatched, given.symbols) == report and unwatched.now == simulation.now
   seen
 }
 
@@ -128,10 +128,10 @@ const there_and_back = """
 
 // Has the outages start from just before the first stage would end without them.
 fn postpone_outages(edit conditions: Conditions, given: problem.Problem) {
-  var run = Simulation(given, Conditions { ..conditions, outages: [] })
-  while run.cluster.workers[0].stage == 0 { run.tick() }
+  var simulation = Simulation(given, Conditions { ..conditions, outages: [] })
+  while simulation.cluster.workers[0].stage == 0 { simulation.tick() }
 
-  ticks = max(run.now - 5, 0)
+  ticks = max(simulation.now - 5, 0)
   for edit outage in conditions.outages {
     outage.from += ticks
     outage.until += ticks
@@ -199,9 +199,10 @@ test "a limit on holding isn't skipped over while links are full" {
 // home at tick 19. Worker 0 is busy until before that, or until after it.
 test "a replaced token's return is dated by its arrival, even if worker 0 is busy" {
   given = one_busy_worker(worker: 0, workers: 10, terms: each(15, 30))
-  var run = Simulation(given, Conditions { workers: 10, timeout: 9 }), printed = Transcript {}
-  run.run(on_return: now => printed.note_return(now))
-  expect printed.whole(run, given.symbols).lines()[0].contains("; it came back at tick 10 ")
+  var simulation = Simulation(given, Conditions { workers: 10, timeout: 9 })
+  var printed = Transcript {}
+  simulation.run(on_lines_final: so_far => printed.note_final_lines(so_far))
+  expect printed.whole(simulation, given.symbols).lines()[0].contains("; it came back at tick 10 ")
 }
 
 test "busy workers are named only if there's no other doubt" {

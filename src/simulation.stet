@@ -116,16 +116,16 @@ pub fn Simulation.new(given: Problem, take conditions: Conditions) -> Simulation
 const last_tick = 1 << 60
 
 // Runs until the leader announces completion, or until `max_ticks` have passed. Ticks in which
-// nothing can happen are skipped. `on_return` is called as in `tick`.
-pub fn Simulation.run(edit self, max_ticks: Int? = none, on_return: fn(Simulation) = ignore) {
+// nothing can happen are skipped. `on_lines_final` is called as in `tick`.
+pub fn Simulation.run(edit self, max_ticks: Int? = none, on_lines_final: fn(Simulation) = ignore) {
   limit = max_ticks else last_tick
   while @cluster.leader().announcement is none and @now < limit {
     @now = @next_event(limit)
-    if @now < limit { @tick(on_return) }
+    if @now < limit { @tick(on_lines_final) }
   }
 }
 
-pub fn ignore(_run: Simulation) {}
+pub fn ignore(_simulation: Simulation) {}
 
 // The first tick from now on in which anything can happen, or else `limit`.
 fn Simulation.next_event(self, limit: Int) -> Int {
@@ -150,8 +150,9 @@ fn Simulation.next_event(self, limit: Int) -> Int {
 }
 
 // In one tick, each worker that's up takes in what has arrived, rewrites one term, and sends all
-// that's due. `on_return` is called as soon as a round's own token has ended it and begun the next.
-pub fn Simulation.tick(edit self, on_return: fn(Simulation) = ignore) {
+// that's due. `on_lines_final` is called as soon as a round ends without timing out and the next
+// begins. Its token has overtaken all the earlier ones, so their rounds' lines can't change.
+pub fn Simulation.tick(edit self, on_lines_final: fn(Simulation) = ignore) {
   require @cluster.leader().announcement is none
 
   going_down =
@@ -164,7 +165,7 @@ pub fn Simulation.tick(edit self, on_return: fn(Simulation) = ignore) {
 
   prove @holders_are_up()
   @deliver_arrivals()
-  @take_steps(on_return)
+  @take_steps(on_lines_final)
   if not @is_down(0, @now) { @check_timeout() }
   @transmit()
   if @cluster.leader().announcement is none { @follow_token() }
@@ -172,7 +173,7 @@ pub fn Simulation.tick(edit self, on_return: fn(Simulation) = ignore) {
 }
 
 // Each worker that's up rewrites one term, and passes on its token if that's due.
-fn Simulation.take_steps(edit self, on_return: fn(Simulation)) {
+fn Simulation.take_steps(edit self, on_lines_final: fn(Simulation)) {
   proved require @holders_are_up()
   claim if succeeds { @holders_are_up() and all_may_hold_until(@cluster, @now + 1) }
 
@@ -185,7 +186,7 @@ fn Simulation.take_steps(edit self, on_return: fn(Simulation)) {
     if @cluster.workers[worker].station.held is not none {
       round = @cluster.leader().round()
       _ = @cluster.act(worker, :pass_token, @now)
-      if @cluster.leader().round() != round { on_return(self) }
+      if @cluster.leader().round() != round { on_lines_final(self) }
     }
   }
 }

@@ -43,16 +43,16 @@ fn outages_from(down: [(u8, u8, u8)], workers: FewWorkers, unit: Int) -> List<Ou
 fn run_to_end(
   given: Problem,
   conditions: Conditions,
-  on_return: fn(Simulation) = ignore,
+  on_lines_final: fn(Simulation) = ignore,
 ) -> Simulation {
   var simulation = Simulation(given, conditions)
-  simulation.run(1_000_000 * given.stages.size, on_return)
+  simulation.run(1_000_000 * given.stages.size, on_lines_final)
   expect simulation.cluster.leader().announcement is not none
   simulation
 }
 
-fn collect(edit rounds: List<Round>, run: Simulation) {
-  rounds.extend(run.cluster.leader().rounds_after(rounds.size))
+fn collect(edit rounds: List<Round>, simulation: Simulation) {
+  rounds.extend(simulation.cluster.leader().rounds_after(rounds.size))
 }
 
 fn binomial() -> Problem { problem.parse("symbols a b c\nrule a -> b - c\nformula a^8") }
@@ -60,7 +60,7 @@ fn binomial() -> Problem { problem.parse("symbols a b c\nrule a -> b - c\nformul
 test "under any faults, a run ends with the model's answer" (faults: Faults) {
   var rng = random.new(faults.seed), rounds = List<Round>()
   given = model.random_problem(edit rng)
-  simulation = run_to_end(given, faults.conditions(), run => collect(edit rounds, run))
+  simulation = run_to_end(given, faults.conditions(), so_far => collect(edit rounds, so_far))
   collect(edit rounds, simulation)
 
   announced = simulation.cluster.leader().announcement else panic("it never announced")
@@ -68,7 +68,7 @@ test "under any faults, a run ends with the model's answer" (faults: Faults) {
   expect announced.token.sent == simulation.cluster.workers.sum(member => member.outbox.sent)
   for round in rounds {
     match round.ending {
-      :returned(token) => expect token.sent != token.received or token.woken != []
+      :inconclusive(token) => expect token.sent != token.received or token.woken != []
       :finished_stage(_) => panic("there's only one stage")
       :timed_out => expect simulation.overdue.has(round.number)
     }

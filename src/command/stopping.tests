@@ -159,8 +159,8 @@ test "however a run ends, the command lists each round once, as an onlooker saw 
       max_ticks: Int? = if rng.below(3) == 0 { rng.below(200) } else { none }
       input = risky_problem(edit rng)
 
-      var run = Simulation(problem.parse(input), conditions)
-      seen = onlooker.watch(edit run, conditions, max_ticks).lines
+      var simulation = Simulation(problem.parse(input), conditions)
+      seen = onlooker.watch(edit simulation, conditions, max_ticks).lines
       result = run_command(command_line(conditions, max_ticks), input: input)
       expect result.stdout.cut_text("\n\n").0 == seen.join("\n")
 
