@@ -1,9 +1,9 @@
 // Shared by the tests of several modules.
 import big
 import random
+import ./conditions { Conditions, Outage }
 import ./problem { Problem }
 import ./rewriting
-import ./simulation { Conditions, Outage }
 import ./terms { Monomial, Term }
 
 pub fn term(coefficient: Int, monomial: Monomial) -> Term {

@@ -3,13 +3,12 @@ import cli
 import cores
 import io
 import system
+import ./conditions { Conditions, Delay, LossPercent, Outage, Percent, Timeout, WorkerCount }
 import ./printer { print }
 import ./problem
 import ./report { Report }
 import ./rewriting
-import ./simulation {
-  Conditions, Delay, LossPercent, Outage, Percent, Simulation, Timeout, WorkerCount,
-}
+import ./simulation { Simulation }
 import ./station { HoldLimit }
 
 // Simplifies a formula on simulated workers, and uses Safra's token to tell when they've finished.

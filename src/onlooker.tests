@@ -1,8 +1,9 @@
 // Watches a run from outside, between its ticks, and writes what the report should say of each
 // round. It reads neither the counts that a token carries nor the records that the report is made
 // from, and works out for itself when each round has to end.
+import ./conditions { Conditions }
 import ./rewriting
-import ./simulation { Conditions, Simulation }
+import ./simulation { Simulation }
 
 // A worker's counts as a round passed it. Nothing changes them in the rest of that tick.
 data Visit { sent: Int = 0, received: Int = 0, is_busy: Bool = false }

@@ -1,6 +1,7 @@
 // Words the result of a run, as it goes.
 import ./journey { Summary, Whereabouts }
 import ./leader { Round }
+import ./network { Traffic }
 import ./problem
 import ./simulation { Simulation }
 import ./station { Token }
@@ -52,7 +53,7 @@ pub fn Report.finish(edit self, simulation: Simulation, symbols: [Text], print: 
     )
   }
 
-  print("\n{network(simulation.traffic)}")
+  print("\n{traffic_line(simulation.network.traffic)}")
 }
 
 fn heading(round: Size, from: Int, to: Int) -> Text { "Round {round}, ticks {from}-{to}" }
@@ -137,7 +138,7 @@ fn coefficients(answer: [Term], symbols: [Text]) -> Text {
   text
 }
 
-fn network(traffic: simulation.Traffic) -> Text {
+fn traffic_line(traffic: Traffic) -> Text {
   sent = "{traffic.packets.with_noun("packet", "packets")} sent"
   faults = "{traffic.duplicated.with_commas()} duplicated, {traffic.lost.with_commas()} lost"
   repeats = traffic.repeated_terms.with_noun("repeated term", "repeated terms")

@@ -1,8 +1,9 @@
 import random
+import ./conditions { Conditions }
 import ./helpers { one_busy_worker, random_conditions }
 import ./model
 import ./onlooker { Tally }
-import ./simulation { Conditions }
+import ./simulation
 
 // All that has been printed. Only a round that timed out may be printed after the tick that ends
 // it.

@@ -1,47 +1,21 @@
-// Drives a cluster one tick at a time over an unreliable network. A seed repeats its run exactly.
-import random
+// Drives a cluster one tick at a time over an unreliable network.
 import ./cluster { Cluster, PacketId }
+import ./conditions { Conditions }
 import ./journey { Journey, Summary, Whereabouts }
+import ./network { Network }
 import ./problem { Problem }
 import ./station { HoldLimit }
 import ./steps
 
-// Every pair of workers has its own counts, so memory grows with the square of this.
-pub type WorkerCount = Int where 1 <= it <= 1000
-pub type Delay = u32 where it >= 1
-pub type Timeout = u32 where it >= 1
-
-// If every packet were lost, no run could end.
-pub type LossPercent = Int where 0 <= it <= 99
-pub type Percent = Int where 0 <= it <= 100
-
-// The worker does nothing and receives nothing from tick `from`, and is back at tick `until`.
-pub data Outage { worker: Size, from: Int, until: Int }
-
-pub data Conditions {
-  workers: WorkerCount,
-  seed: u64 = 1,
-  loss: LossPercent = 0,
-  duplicates: Percent = 0,
-  max_delay: Delay = 1,
-  outages: List<Outage> = [],
-  timeout: Timeout? = none,  // for the first token
-  hold_limit: HoldLimit? = none,
-}
-
-pub data Traffic { packets: Int = 0, lost: Int = 0, duplicated: Int = 0, repeated_terms: Int = 0 }
-
 pub type Simulation {
   pub readonly cluster: Cluster,
   pub readonly now: Int = 0,
-  pub readonly traffic: Traffic = Traffic {},
+  pub readonly network: Network,
   pub readonly overdue: Map<Size, Summary> = Map(),  // by round
   pub readonly came_back: Map<Size, Int> = Map(),    // when each replaced token first got home
   conditions: Conditions,
-  rng: random.Rng,
-  journey: Journey,                          // of the current round's token
-  arrivals: Heap<(Int, PacketId)> = Heap(),  // by tick
-  lost_tokens: Map<Size, Size> = Map(),      // the last worker to crash with each round's token
+  journey: Journey,                      // of the current round's token
+  lost_tokens: Map<Size, Size> = Map(),  // the last worker to crash with each round's token
 
   // For each worker, the newest round whose token was put on the wire to it, and when the last of
   // those copies arrives. The wire holds too many terms to search at every tick.
@@ -105,7 +79,7 @@ pub fn Simulation.new(given: Problem, take conditions: Conditions) -> Simulation
       if conditions.timeout is some(ticks) { Int(ticks) } else { 4 * slowest_lap },
       conditions.hold_limit,
     ),
-    rng: random.new(conditions.seed),
+    network: Network(conditions),
     journey: Journey(:on_its_way_to(conditions.workers - 1), 0),
     last_copies: List.filled(conditions.workers, (Size(0), 0)),
     conditions,
@@ -132,7 +106,7 @@ fn Simulation.next_event(self, limit: Int) -> Int {
   claim result >= @now and all_may_hold_until(@cluster, result)
   claim every outage in @conditions.outages { outage.from < @now or result <= outage.from }
 
-  var next = min(limit, @arrivals.peek()?.0 else limit)
+  var next = min(limit, @network.next_arrival() else limit)
   for outage in @conditions.outages {
     if outage.from >= @now { next = min(next, outage.from) }
     if outage.until >= @now { next = min(next, outage.until) }
@@ -143,7 +117,7 @@ fn Simulation.next_event(self, limit: Int) -> Int {
     invariant every seen in @cluster.workers[..at] { steps.may_hold_until(seen, next) }
 
     if next <= @now { break }
-    if not @is_down(member.id, @now) { next = member.next_duty(next) }
+    if not @conditions.is_down(member.id, @now) { next = member.next_duty(next) }
   }
 
   max(next, @now)
@@ -166,7 +140,7 @@ pub fn Simulation.tick(edit self, on_lines_final: fn(Simulation) = ignore) {
   prove @holders_are_up()
   @deliver_arrivals()
   @take_steps(on_lines_final)
-  if not @is_down(0, @now) { @check_timeout() }
+  if not @conditions.is_down(0, @now) { @check_timeout() }
   @transmit()
   if @cluster.leader().announcement is none { @follow_token() }
   @now += 1
@@ -181,7 +155,7 @@ fn Simulation.take_steps(edit self, on_lines_final: fn(Simulation)) {
     invariant @holders_are_up()
     invariant every at in 0..worker { steps.may_hold_until(@cluster.workers[at], @now + 1) }
 
-    if @is_down(worker, @now) { continue }
+    if @conditions.is_down(worker, @now) { continue }
     if not @cluster.workers[worker].pending.is_empty() { _ = @cluster.act(worker, :work, @now) }
     if @cluster.workers[worker].station.held is not none {
       round = @cluster.leader().round()
@@ -198,18 +172,15 @@ fn Simulation.transmit(edit self) {
   // A receipt that isn't lost is back by then, so nothing is resent without cause.
   resend_at = @now + 2 * Int(@conditions.max_delay)
   for worker in 0..@conditions.workers {
-    if @is_down(worker, @now) { continue }
+    if @conditions.is_down(worker, @now) { continue }
     while @cluster.act(worker, :transmit(resend_at), @now) is some(id) {
       invariant @holders_are_up()
       invariant all_may_hold_until(@cluster, @now + 1)
 
-      @carry(id)
+      arrival = @network.carry(edit @cluster, id, @now) else continue
+      @note_sent(id, arrival)
     }
   }
-}
-
-fn Simulation.is_down(self, worker: Size, tick: Int) -> Bool {
-  @conditions.outages.any(outage => outage.worker == worker and outage.from <= tick < outage.until)
 }
 
 fn Simulation.crash(edit self, worker: Size) {
@@ -217,30 +188,7 @@ fn Simulation.crash(edit self, worker: Size) {
   _ = @cluster.act(worker, :crash, @now)
 }
 
-// Decides the fate of a packet that has just been sent.
-fn Simulation.carry(edit self, id: PacketId) {
-  @traffic.packets += 1
-  if @rng.below(100) < @conditions.loss {
-    @lose(id)
-    return
-  }
-
-  @schedule(id)
-  if @rng.below(100) < @conditions.duplicates {
-    @traffic.duplicated += 1
-    @schedule(@cluster.duplicate(id))
-  }
-}
-
-fn Simulation.lose(edit self, id: PacketId) {
-  @traffic.lost += 1
-  @cluster.lose(id)
-}
-
-fn Simulation.schedule(edit self, id: PacketId) {
-  arrival = @now + @rng.between(1, @conditions.max_delay)
-  @arrivals.push((arrival, id), (a, b) => a < b)
-
+fn Simulation.note_sent(edit self, id: PacketId, arrival: Int) {
   packet = @cluster.wire[id]
   if packet.body is :token(token) and (token.round, arrival) > @last_copies[packet.to] {
     @last_copies[packet.to] = (token.round, arrival)
@@ -251,26 +199,22 @@ fn Simulation.deliver_arrivals(edit self) {
   proved require @holders_are_up()
   claim @holders_are_up()
 
-  while @arrivals.peek() is some(next) and next.0 <= @now {
-    (_, id) = @arrivals.pop((a, b) => a < b) else panic("it has a first item")
-    if @is_down(@cluster.wire[id].to, @now) { @lose(id) } else { @deliver(id) }
+  while @network.take_arrived(@now) is some(id) {
+    if @conditions.is_down(@cluster.wire[id].to, @now) {
+      @network.lose(edit @cluster, id)
+    } else {
+      @deliver(id)
+    }
   }
 }
 
 fn Simulation.deliver(edit self, id: PacketId) {
   proved require @holders_are_up()
-  proved require @cluster.wire.get(id) is some(arrived) and not @is_down(arrived.to, @now)
+  proved require @cluster.wire.get(id) is some(arrived)
+    and not @conditions.is_down(arrived.to, @now)
   claim @holders_are_up()
 
-  packet = @cluster.wire[id]
-  receiver = packet.to
-  is_term = packet.body is :term(_, _, _)
-  received = @cluster.workers[receiver].inbox.received
-  if @cluster.deliver(id, @now) is some(receipt) { @carry(receipt) }
-  if is_term and @cluster.workers[receiver].inbox.received == received {
-    @traffic.repeated_terms += 1
-  }
-
+  @network.deliver(edit @cluster, id, @now)
   if @cluster.workers[0].station.held?.round is some(round) and round < @cluster.leader().round() {
     _ = @came_back.get_or_insert(round, @now)
   }
@@ -290,7 +234,7 @@ fn Simulation.check_timeout(edit self) {
 
   // Worker 0 can replace a token only once it's back, so its outage is always over by the timeout.
   // To explain that timeout, stop where the token was left by the outage's last tick.
-  if @is_down(0, @now - 1) {
+  if @conditions.is_down(0, @now - 1) {
     @overdue[round] = @journey.summary(@now - 1)
   } else {
     @journey.note(place, @now)
@@ -323,9 +267,9 @@ fn Simulation.find_token(self) -> Whereabouts {
   is_on_wire = newest_round == round and arrival > @now
   if @lost_tokens.get(round) == next_stop and not is_resent and not is_on_wire {
     :lost_by(next_stop)
-  } else if @is_down(next_stop, @now) {
+  } else if @conditions.is_down(next_stop, @now) {
     :waiting_for(next_stop)
-  } else if @is_down(last_stop, @now) and not is_on_wire {
+  } else if @conditions.is_down(last_stop, @now) and not is_on_wire {
     :waiting_for(last_stop)
   } else {
     :on_its_way_to(next_stop)

@@ -1,3 +1,5 @@
+import random
+import ./conditions { Delay, LossPercent, Outage, Percent, Timeout }
 import ./helpers { one_busy_worker }
 import ./leader { Round }
 import ./model
@@ -113,6 +115,7 @@ test "however long its waits are, a run ends with the model's answer" (
   given = model.random_problem(edit rng)
   outages = outages_from(down, workers, unit: max_delay)
   conditions = Conditions { workers, seed, loss: 30, duplicates: 30, max_delay, outages, timeout }
+
   var simulation = Simulation(given, conditions)
   simulation.run()
   expect simulation.cluster.leader().announcement is not none
@@ -128,13 +131,14 @@ test "a run stops before its clock could overflow" {
 
 test "without faults, nothing is resent" {
   simulation = run_to_end(binomial(), Conditions { workers: 4, max_delay: each(1, 7) })
-  expect simulation.traffic.repeated_terms == 0 and simulation.traffic.lost == 0
+  expect simulation.network.traffic.repeated_terms == 0 and simulation.network.traffic.lost == 0
 }
 
 test "faults change the traffic, and not the answer" {
   faulty = run_to_end(binomial(), Conditions { workers: 4, loss: 30, duplicates: 30, max_delay: 9 })
-  expect faulty.traffic.lost > 0 and faulty.traffic.duplicated > 0
-  expect faulty.traffic.repeated_terms > 0
+
+  expect faulty.network.traffic.lost > 0 and faulty.network.traffic.duplicated > 0
+  expect faulty.network.traffic.repeated_terms > 0
   expect faulty.cluster.settled() == model.answer(binomial())
 }
 
@@ -146,6 +150,7 @@ test "terms that pile up for a worker that's down all arrive in the end" (seed: 
   text = "symbols a b\nrule a -> 2 b - 1\nformula {List.filled_by(300, n => "a b^{n}").join(" + ")}"
   outages: List<Outage> = [Outage { worker: 1, from: 0, until: 600 }]
   conditions = Conditions { workers: 2, seed, loss: 20, duplicates: 20, max_delay: 9, outages }
+
   var simulation = Simulation(problem.parse(text), conditions)
   simulation.run(max_ticks: 600)
   expect simulation.cluster.workers[0].outbox.has_backlog()

@@ -1,11 +1,12 @@
 // Runs that are stopped: by --max-ticks, by too large a power, or because their reader went away.
 import random
 import server/scenarios { run_command, start_command }
+import ../conditions { Conditions }
 import ../helpers { random_conditions }
 import ../main { constant, expect_run, finished, out_of_ticks, overflowed, with_tool }
 import ../onlooker
 import ../problem
-import ../simulation { Conditions, Simulation }
+import ../simulation { Simulation }
 
 const may_cancel = """
   symbols a b c
