@@ -6,6 +6,7 @@ import ./problem
 import ./simulation { Simulation }
 import ./station { Token }
 import ./terms { Term }
+import ./tracker { Story }
 
 pub type Report {
   listed: Size = 0,  // how many rounds it has printed
@@ -70,11 +71,7 @@ fn outcome(round: Round, earlier_terms: Int, simulation: Simulation) -> Text {
   match round.ending {
     :inconclusive(token) => "inconclusive: {doubts(token, earlier_terms).join("; ")}"
     :finished_stage(token) => completion(token, earlier_terms, simulation.cluster.stages.size)
-    :timed_out => {
-      replaced = "timed out: {travels(simulation.overdue[round.number])}"
-      tick = simulation.came_back.get(round.number) else return replaced
-      "{replaced}; {comeback(tick, simulation.cluster.leader().late.get(round.number))}"
-    }
+    :timed_out => timed_out(simulation.story(round.number) else panic("every timeout is tracked"))
   }
 }
 
@@ -104,6 +101,13 @@ fn who_was(workers: [Size]) -> Text {
   if workers.size == 1 { "worker {numbers} was" } else { "workers {numbers} were" }
 }
 
+fn timed_out(story: Story) -> Text {
+  replaced = "timed out: {travels(story.summary)}"
+  comeback = story.comeback else return replaced
+  looks = if comeback.looked_conclusive { " looking conclusive," } else { "" }
+  "{replaced}; it came back at tick {comeback.tick}{looks} and was ignored"
+}
+
 fn travels(summary: Summary) -> Text {
   end = "the token was {whereabouts(summary.end)}"
   stay = summary.longest else return end
@@ -117,12 +121,6 @@ fn whereabouts(place: Whereabouts) -> Text {
     :waiting_for(worker) => "waiting for worker {worker}, which was down"
     :on_its_way_to(worker) => "on its way to worker {worker}"
   }
-}
-
-// A token isn't judged if a newer one, or a crash, takes it away while worker 0 is still busy.
-fn comeback(tick: Int, judged: Token?) -> Text {
-  looks = if judged is some(token) and token.is_conclusive() { " looking conclusive," } else { "" }
-  "it came back at tick {tick}{looks} and was ignored"
 }
 
 fn coefficients(answer: [Term], symbols: [Text]) -> Text {

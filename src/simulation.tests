@@ -1,9 +1,11 @@
 import random
 import ./conditions { Delay, LossPercent, Outage, Percent, Timeout }
 import ./helpers { one_busy_worker }
+import ./journey { Whereabouts }
 import ./leader { Round }
 import ./model
 import ./rewriting
+import ./station { HoldLimit }
 
 type FewWorkers = Int where 1 <= it <= 6
 type ShortDelay = u32 where 1 <= it <= 12
@@ -72,7 +74,7 @@ test "under any faults, a run ends with the model's answer" (faults: Faults) {
     match round.ending {
       :inconclusive(token) => expect token.sent != token.received or token.woken != []
       :finished_stage(_) => panic("there's only one stage")
-      :timed_out => expect simulation.overdue.has(round.number)
+      :timed_out => expect simulation.story(round.number) is not none
     }
   }
 }
@@ -163,7 +165,7 @@ test "terms that pile up for a worker that's down all arrive in the end" (seed: 
 // Worker 1 of two has ten terms, which keep it busy until tick 9.
 fn first_token_at_timeout(take outages: List<Outage>, timeout: Timeout) -> Whereabouts? {
   given = one_busy_worker(worker: 1, workers: 2, terms: 10)
-  run_to_end(given, Conditions { workers: 2, outages, timeout }).overdue.get(1)?.end
+  run_to_end(given, Conditions { workers: 2, outages, timeout }).story(1)?.summary.end
 }
 
 test "a replaced token's whereabouts are recorded" {
