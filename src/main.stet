@@ -70,7 +70,9 @@ fn lose_output(error: io.Error) -> u8 {
 
 // Prints the report as the run goes. Returns why the run didn't finish, or none if it did.
 fn simulate(given: problem.Problem, options: Options) -> Text? {
-  var simulation = Simulation(given, options.conditions()), report = Report(), failure: Text? = none
+  var simulation = Simulation(given, options.conditions())
+  var report = Report(given.stages.size)
+  var failure: Text? = none
   max_ticks = options.max_ticks.map(ticks => Int(ticks))
   simulation.run(
     max_ticks,

@@ -9,22 +9,19 @@ import ./terms { Term }
 import ./tracker { Story }
 
 pub type Report {
-  listed: Size = 0,  // how many rounds it has printed
-
-  // A token counts from the start of the run. Each term of an earlier stage was both sent and
-  // received, so taking those off both counts leaves this stage's.
-  earlier_terms: Int = 0,
+  stages: Size,            // how many the problem has
+  listed: Size = 0,        // how many rounds it has printed
+  earlier_terms: Int = 0,  // how many terms were sent in the stages that those rounds finished
 }
 
-pub fn Report.new() -> Report { Report {} }
+pub fn Report.new(stages: Size) -> Report { Report { stages } }
 
-// Prints the rounds that have ended since it was last called. Their lines have to be final. They
-// are if the latest didn't time out, since its token has overtaken the others, or if the run is
-// over.
+// Prints the rounds that have ended since it was last called. Call it only when their lines are
+// final, as they are in a simulation's `on_lines_final`.
 pub fn Report.list_rounds(edit self, simulation: Simulation, print: fn(Str)) {
   for round in simulation.cluster.leader().rounds_after(@listed) {
     title = heading(round.number, round.started_at, round.ended_at)
-    print("{title}: {outcome(round, @earlier_terms, simulation)}\n")
+    print("{title}: {@outcome(round, simulation)}\n")
     if round.ending is :finished_stage(token) { @earlier_terms = token.sent }
     @listed += 1
   }
@@ -37,21 +34,14 @@ pub fn Report.finish(edit self, simulation: Simulation, symbols: [Text], print: 
 
   @list_rounds(simulation, print)
   leader = simulation.cluster.leader()
-  stages = simulation.cluster.stages.size
   if leader.announcement is some(announced) {
     title = heading(leader.round(), leader.started_at, announced.tick)
-    print("{title}: {completion(announced.token, @earlier_terms, stages)}\n\n")
+    print("{title}: {@finished(announced.token)}\n\n")
     print(coefficients(simulation.cluster.settled(), symbols))
   } else {
-    stage = if stages == 1 {
-      ""
-    } else {
-      ", in {stage_name(simulation.cluster.workers[0].stage, stages)}"
-    }
-
-    print(
-      "Round {leader.round()}, from tick {leader.started_at}: the run was stopped first{stage}\n"
-    )
+    title = "Round {leader.round()}, from tick {leader.started_at}"
+    stage = @stage_suffix(", in ", simulation.cluster.workers[0].stage)
+    print("{title}: the run was stopped first{stage}\n")
   }
 
   print("\n{traffic_line(simulation.network.traffic)}")
@@ -59,27 +49,35 @@ pub fn Report.finish(edit self, simulation: Simulation, symbols: [Text], print: 
 
 fn heading(round: Size, from: Int, to: Int) -> Text { "Round {round}, ticks {from}-{to}" }
 
-fn stage_name(stage: Size, stages: Size) -> Text { "stage {stage + 1} of {stages}" }
-
-fn completion(token: Token, earlier_terms: Int, stages: Size) -> Text {
-  stage = if stages == 1 { "" } else { " {stage_name(token.stage, stages)}" }
-  counted = (token.sent - earlier_terms).with_noun("term", "terms")
-  "finished{stage}: {counted} sent and received, and nobody was woken"
-}
-
-fn outcome(round: Round, earlier_terms: Int, simulation: Simulation) -> Text {
+fn Report.outcome(self, round: Round, simulation: Simulation) -> Text {
   match round.ending {
-    :inconclusive(token) => "inconclusive: {doubts(token, earlier_terms).join("; ")}"
-    :finished_stage(token) => completion(token, earlier_terms, simulation.cluster.stages.size)
+    :inconclusive(token) => "inconclusive: {@doubts(token).join("; ")}"
+    :finished_stage(token) => @finished(token)
     :timed_out => timed_out(simulation.story(round.number) else panic("every timeout is tracked"))
   }
 }
 
-fn doubts(token: Token, earlier_terms: Int) -> List<Text> {
+// A problem's only stage goes unnamed.
+fn Report.stage_suffix(self, separator: Str, stage: Size) -> Text {
+  if @stages == 1 { "" } else { "{separator}stage {stage + 1} of {@stages}" }
+}
+
+// A token counts from the start of the run. Each term of an earlier stage was both sent and
+// received, so taking those off either count leaves this stage's.
+fn Report.in_this_stage(self, count: Int) -> Int { count - @earlier_terms }
+
+fn Report.finished(self, token: Token) -> Text {
+  stage = @stage_suffix(" ", token.stage)
+  counted = @in_this_stage(token.sent).with_noun("term", "terms")
+  "finished{stage}: {counted} sent and received, and nobody was woken"
+}
+
+fn Report.doubts(self, token: Token) -> List<Text> {
   var found = List<Text>()
   if token.sent != token.received {
-    sent = (token.sent - earlier_terms).with_noun("term", "terms")
-    found.push("counted {sent} sent but {(token.received - earlier_terms).with_commas()} received")
+    sent = @in_this_stage(token.sent).with_noun("term", "terms")
+    received = @in_this_stage(token.received).with_commas()
+    found.push("counted {sent} sent but {received} received")
   }
 
   if not token.woken.is_empty() {

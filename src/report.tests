@@ -7,7 +7,11 @@ import ./simulation
 
 // All that has been printed. Only a round that timed out may be printed after the tick that ends
 // it.
-type Transcript { report: Report = Report {}, text: Text = "" }
+type Transcript { report: Report, text: Text = "" }
+
+fn Transcript.new(given: problem.Problem) -> Transcript {
+  Transcript { report: Report(given.stages.size) }
+}
 
 fn all_but_last_timed_out(lines: [Str]) -> Bool {
   lines.find_where(line => not line.contains("timed out")) == lines.size - 1
@@ -39,7 +43,9 @@ fn inconclusive_tally(simulation: Simulation) -> Tally? {
 
 // Checks what the report says of each round, and returns those lines.
 fn checked_run(given: problem.Problem, conditions: Conditions, edit rng: random.Rng) -> List<Text> {
-  var simulation = Simulation(given, conditions), watched = Transcript {}, tallies = List<Tally>()
+  var simulation = Simulation(given, conditions)
+  var watched = Transcript(given)
+  var tallies = List<Tally>()
   account = onlooker.watch(edit simulation, conditions, on_lines_final: so_far => {
     watched.note_final_lines(so_far)
     if inconclusive_tally(so_far) is some(tally) { tallies.push(tally) }
@@ -54,7 +60,7 @@ fn checked_run(given: problem.Problem, conditions: Conditions, edit rng: random.
 
   // The onlooker takes every tick. The command's way of running has to come to the very same, and
   // stop at just the tick that it's told to.
-  var unwatched = Simulation(given, conditions), printed = Transcript {}
+  var unwatched = Simulation(given, conditions), printed = Transcript(given)
   pause = rng.below(simulation.now)
   unwatched.run(max_ticks: pause, on_lines_final: so_far => printed.note_final_lines(so_far))
   expect unwatched.now == pause
@@ -201,15 +207,16 @@ test "a limit on holding isn't skipped over while links are full" {
 test "a replaced token's return is dated by its arrival, even if worker 0 is busy" {
   given = one_busy_worker(worker: 0, workers: 10, terms: each(15, 30))
   var simulation = Simulation(given, Conditions { workers: 10, timeout: 9 })
-  var printed = Transcript {}
+  var printed = Transcript(given)
   simulation.run(on_lines_final: so_far => printed.note_final_lines(so_far))
   expect printed.whole(simulation, given.symbols).lines()[0].contains("; it came back at tick 10 ")
 }
 
 test "busy workers are named only if there's no other doubt" {
+  report = Report(stages: 1)
   token = Token { round: 2, since: 1, unvisited: 0, busy: [2, 0] }
-  expect doubts(token, 0) == ["workers 0, 2 were still busy"]
-  expect doubts(Token { ..token, busy: [1] }, 0) == ["worker 1 was still busy"]
-  expect doubts(Token { ..token, sent: 1 }, 0) == ["counted 1 term sent but 0 received"]
-  expect doubts(Token { ..token, woken: [1] }, 0) == ["worker 1 was woken since round 1"]
+  expect report.doubts(token) == ["workers 0, 2 were still busy"]
+  expect report.doubts(Token { ..token, busy: [1] }) == ["worker 1 was still busy"]
+  expect report.doubts(Token { ..token, sent: 1 }) == ["counted 1 term sent but 0 received"]
+  expect report.doubts(Token { ..token, woken: [1] }) == ["worker 1 was woken since round 1"]
 }
