@@ -7,8 +7,7 @@ import ./conditions { Conditions, Delay, LossPercent, Outage, Percent, Timeout, 
 import ./printer { print }
 import ./problem
 import ./report { Report }
-import ./rewriting
-import ./simulation { Simulation }
+import ./simulation { RunEnd, Simulation }
 import ./station { HoldLimit }
 
 // Simplifies a formula on simulated workers, and uses Safra's token to tell when they've finished.
@@ -68,22 +67,13 @@ fn lose_output(error: io.Error) -> u8 {
   stop(:no_output, "the output is incomplete: {error.text()}")
 }
 
-// Prints the report as the run goes. Returns why the run didn't finish, or none if it did.
-fn simulate(given: problem.Problem, options: Options) -> Text? {
-  var simulation = Simulation(given, options.conditions())
-  var report = Report(given.stages.size)
-  var failure: Text? = none
+// Prints the report as the run goes.
+fn simulate(given: problem.Problem, options: Options) -> RunEnd {
+  var simulation = Simulation(given, options.conditions()), report = Report(given.stages.size)
   max_ticks = options.max_ticks.map(ticks => Int(ticks))
-  simulation.run(
-    max_ticks,
-    so_far => report.list_rounds(so_far, print),
-  ) catch rewriting.PowerTooLarge(_) {
-    failure = "rewriting made a power above {Int.max_value()}"
-  }
-
+  end = simulation.run(max_ticks, so_far => report.list_rounds(so_far, print))
   report.finish(simulation, given.symbols, print)
-  if simulation.cluster.leader().announcement is not none { return none }
-  failure else "completion wasn't announced in {simulation.now.with_noun("tick", "ticks")}"
+  end
 }
 
 fn main() -> u8 {
@@ -100,6 +90,10 @@ fn main() -> u8 {
     return stop(:bad_input, "line {e.line}, column {e.column}: {e.message}")
   }
 
-  failure = printer.with_printer(lose_output, () => simulate(given, options))
-  if failure is some(reason) { stop(:unfinished, reason) } else { Exit.finished.code }
+  match printer.with_printer(lose_output, () => simulate(given, options)) {
+    :announced => Exit.finished.code
+    :out_of_ticks(ticks) =>
+      stop(:unfinished, "completion wasn't announced in {ticks.with_noun("tick", "ticks")}")
+    :power_too_large => stop(:unfinished, "rewriting made a power above {Int.max_value()}")
+  }
 }

@@ -62,14 +62,14 @@ fn checked_run(given: problem.Problem, conditions: Conditions, edit rng: random.
   // stop at just the tick that it's told to.
   var unwatched = Simulation(given, conditions), printed = Transcript(given)
   pause = rng.below(simulation.now)
-  unwatched.run(max_ticks: pause, on_lines_final: so_far => printed.note_final_lines(so_far))
+  expect unwatched.run(pause, so_far => printed.note_final_lines(so_far)) == :out_of_ticks(pause)
   expect unwatched.now == pause
   stopped = printed.whole(unwatched, given.symbols)
   stages = given.stages.size
   stage = if stages > 1 { ", in stage {stopped.count("finished") + 1} of {stages}" } else { "" }
   expect stopped.contains("the run was stopped first{stage}\n\nNetwork: ")
 
-  unwatched.run(on_lines_final: so_far => printed.note_final_lines(so_far))
+  expect unwatched.run(on_lines_final: so_far => printed.note_final_lines(so_far)) == :announced
   expect printed.whole(unwatched, given.symbols) == report and unwatched.now == simulation.now
   seen
 }
@@ -208,7 +208,7 @@ test "a replaced token's return is dated by its arrival, even if worker 0 is bus
   given = one_busy_worker(worker: 0, workers: 10, terms: each(15, 30))
   var simulation = Simulation(given, Conditions { workers: 10, timeout: 9 })
   var printed = Transcript(given)
-  simulation.run(on_lines_final: so_far => printed.note_final_lines(so_far))
+  expect simulation.run(on_lines_final: so_far => printed.note_final_lines(so_far)) == :announced
   expect printed.whole(simulation, given.symbols).lines()[0].contains("; it came back at tick 10 ")
 }
 

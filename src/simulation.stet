@@ -3,6 +3,7 @@ import ./cluster { Cluster, PacketId }
 import ./conditions { Conditions }
 import ./network { Network }
 import ./problem { Problem }
+import ./rewriting
 import ./steps
 import ./tracker { Story, Tracker }
 
@@ -82,14 +83,25 @@ pub fn Simulation.story(self, round: Size) -> Story? { @tracker.story(round, @cl
 // Every run stops here, so that a deadline, which is at most three times as late, fits in an Int.
 const last_tick = 1 << 60
 
-// Runs until the leader announces completion, or until `max_ticks` have passed. Ticks in which
-// nothing can happen are skipped. `on_lines_final` is called as in `tick`.
-pub fn Simulation.run(edit self, max_ticks: Int? = none, on_lines_final: fn(Simulation) = ignore) {
+pub type RunEnd = announced | out_of_ticks(ticks: Int) | power_too_large
+
+// Runs until the leader announces completion, `max_ticks` have passed or a rewrite fails. Ticks in
+// which nothing can happen are skipped. `on_lines_final` is called as in `tick`.
+pub fn Simulation.run(
+  edit self,
+  max_ticks: Int? = none,
+  on_lines_final: fn(Simulation) = ignore,
+) -> RunEnd {
+  claim if result is :announced { @cluster.workers[0].has_announced() }
+
   limit = max_ticks else last_tick
-  while @cluster.leader().announcement is none and @now < limit {
+  while @cluster.leader().announcement is none {
     @now = @next_event(limit)
-    if @now < limit { @tick(on_lines_final) }
+    if @now >= limit { return :out_of_ticks(@now) }
+    @tick(on_lines_final) catch rewriting.PowerTooLarge(_) { return :power_too_large }
   }
+
+  :announced
 }
 
 pub fn ignore(_simulation: Simulation) {}

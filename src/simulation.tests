@@ -50,8 +50,7 @@ fn run_to_end(
   on_lines_final: fn(Simulation) = ignore,
 ) -> Simulation {
   var simulation = Simulation(given, conditions)
-  simulation.run(1_000_000 * given.stages.size, on_lines_final)
-  expect simulation.cluster.leader().announcement is not none
+  expect simulation.run(1_000_000 * given.stages.size, on_lines_final) == :announced
   simulation
 }
 
@@ -119,15 +118,14 @@ test "however long its waits are, a run ends with the model's answer" (
   conditions = Conditions { workers, seed, loss: 30, duplicates: 30, max_delay, outages, timeout }
 
   var simulation = Simulation(given, conditions)
-  simulation.run()
-  expect simulation.cluster.leader().announcement is not none
+  expect simulation.run() == :announced
   expect simulation.cluster.settled() == model.answer(given)
 }
 
 test "a run stops before its clock could overflow" {
   outages: List<Outage> = [Outage { worker: 0, from: 0, until: Int.max_value() }]
   var simulation = Simulation(binomial(), Conditions { workers: 1, outages })
-  simulation.run()
+  expect simulation.run() == :out_of_ticks(last_tick)
   expect simulation.now == last_tick and simulation.cluster.leader().announcement is none
 }
 
@@ -154,11 +152,10 @@ test "terms that pile up for a worker that's down all arrive in the end" (seed: 
   conditions = Conditions { workers: 2, seed, loss: 20, duplicates: 20, max_delay: 9, outages }
 
   var simulation = Simulation(problem.parse(text), conditions)
-  simulation.run(max_ticks: 600)
+  expect simulation.run(max_ticks: 600) == :out_of_ticks(600)
   expect simulation.cluster.workers[0].outbox.has_backlog()
 
-  simulation.run(max_ticks: 1_000_000)
-  expect simulation.cluster.leader().announcement is not none
+  expect simulation.run(max_ticks: 1_000_000) == :announced
   expect simulation.cluster.settled() == model.answer(problem.parse(text))
 }
 
