@@ -72,7 +72,7 @@ fn simulate(given: problem.Problem, options: Options) -> RunEnd {
   var simulation = Simulation(given, options.conditions()), report = Report(given.stages.size)
   max_ticks = options.max_ticks.map(ticks => Int(ticks))
   end = simulation.run(max_ticks, so_far => report.list_rounds(so_far, print))
-  report.finish(simulation, given.symbols, print)
+  report.finish(simulation, given.last_order, print)
   end
 }
 

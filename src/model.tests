@@ -24,7 +24,7 @@ pub fn random_problem(edit rng: random.Rng) -> Problem {
   }
 
   Problem {
-    symbols: ["a", "b", "c"],
+    last_order: ["a", "b", "c"],
     stages: [Stage(rules, sources: [0, 1, 2], places: [0, 1, 2])],
     formula: random_terms(edit rng, 4),
   }
@@ -34,7 +34,7 @@ pub fn random_problem(edit rng: random.Rng) -> Problem {
 pub fn answer(given: Problem) -> List<Term> {
   [stage] = given.stages else panic("the model runs one stage at a time")
   var left = copy given.formula, totals = Map<Monomial, big.Integer>()
-  symbols = List.filled_by(given.symbols.size, at => at)
+  symbols = List.filled_by(given.last_order.size, at => at)
   while left.pop() is some(next) {
     matching = stage.rules.filter(rule => symbols.all(at => next.monomial[at] >= rule.pattern[at]))
     if matching.first() is some(rule) {

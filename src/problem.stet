@@ -11,7 +11,7 @@ import ./rewriting { Rule, Stage }
 import ./terms { Monomial, Power, Term }
 
 pub data Problem {
-  symbols: List<Text>,  // in the last stage's order, which is the answer's
+  last_order: List<Text>,  // of the symbols, in which the answer is written
   stages: List<Stage>,
   formula: List<Term>,  // in the first stage's order
 }
@@ -21,95 +21,108 @@ pub data Mistake { line: Int, column: Int, message: Text }
 const digits = ascii_set_where(c => c.is_digit())
 const name_bytes = ascii_set_where(c => c.is_letter() or c.is_digit() or c == '_')
 
-pub fn parse(text: Str) -> Problem {
-  var symbols = Set<Text>(), order = Set<Text>()  // as in the first stage, and as in the latest
-  var previous_order = Set<Text>()
-  var stages = List<Stage>(), rules = List<Rule>()  // those before the latest, and its rules
-  var formula = List<Term>()
-  for index, line in text.lines() {
-    var scanner = scan.new(line, scan.Comments { line: "#" })
-    if scanner.skip_to_token() is none { continue }
-    {
-      if symbols.is_empty() {
-        if not scanner.eat_keyword("symbols", name_bytes) {
-          fail scanner.error("expected `symbols`")
-        }
+// The names of the symbols, from the hardest to the simplest.
+type Order = Set<Text>
 
-        symbols = read_symbols(edit scanner, _ => true)
-        order = symbols
-        previous_order = symbols
-      } else if scanner.eat_keyword("rule", name_bytes) {
-        rules.push(read_rule(edit scanner, order))
-      } else if scanner.eat_keyword("formula", name_bytes) {
-        formula.append(read_sum(edit scanner, symbols))
-      } else if scanner.eat_keyword("then", name_bytes) {
-        next = read_order(edit scanner, order)
-        stages.push(new_stage(replace(edit rules, []), symbols, previous_order, order))
-        previous_order = replace(edit order, next)
-      } else {
-        fail scanner.error("expected `rule` or `formula`, or `then` for a new stage")
-      }
-    } catch e {
+// The problem as far as it has been read. It has no stage until its `symbols` line.
+type Draft {
+  first_order: Order = Set(),   // for the formula
+  latest_order: Order = Set(),  // for the rules of the latest stage
+  stages: List<StageDraft> = [],
+  formula: List<Term> = [],
+}
+
+data StageDraft { rules: List<Rule> = [], sources: List<Size>, places: List<Size> }
+
+pub fn parse(text: Str) -> Problem {
+  var draft = Draft {}
+  for index, line in text.lines() {
+    draft.read_line(line) catch e {
       fail Mistake { line: index + 1, column: e.column, message: e.message }
     }
   }
 
-  if formula.is_empty() {
+  if draft.formula.is_empty() {
     fail Mistake { line: text.lines().size + 1, column: 1, message: "expected a `formula` line" }
   }
 
-  stages.push(new_stage(rules, symbols, previous_order, order))
-  Problem { symbols: order.into_list(), stages, formula }
+  draft.into_problem()
 }
 
-fn new_stage(
-  take rules: List<Rule>,
-  first: Set<Text>,
-  previous: Set<Text>,
-  order: Set<Text>,
-) -> Stage {
-  Stage(rules, sources: positions(order, previous), places: positions(first, order))
+fn Draft.read_line(edit self, line: Str) {
+  var scanner = scan.new(line, scan.Comments { line: "#" })
+  if scanner.skip_to_token() is none { return }
+
+  if @stages.is_empty() {
+    if not scanner.eat_keyword("symbols", name_bytes) { fail scanner.error("expected `symbols`") }
+    @first_order = read_order(edit scanner, _ => true)
+    @begin_stage(@first_order)
+  } else if scanner.eat_keyword("rule", name_bytes) {
+    @stages[@stages.size - 1].rules.push(read_rule(edit scanner, @latest_order))
+  } else if scanner.eat_keyword("formula", name_bytes) {
+    @formula.append(read_sum(edit scanner, @first_order))
+  } else if scanner.eat_keyword("then", name_bytes) {
+    @begin_stage(read_next_order(edit scanner, @latest_order))
+  } else {
+    fail scanner.error("expected `rule` or `formula`, or `then` for a new stage")
+  }
 }
 
-fn positions(names: Set<Text>, order: Set<Text>) -> List<Size> {
+fn Draft.begin_stage(edit self, take order: Order) {
+  previous = if @stages.is_empty() { @first_order } else { @latest_order }
+  stage = StageDraft { sources: positions(order, previous), places: positions(@first_order, order) }
+  @stages.push(stage)
+  @latest_order = order
+}
+
+// Where each of the names stands in `order`.
+fn positions(names: Order, order: Order) -> List<Size> {
   names.map(name => order.position(name) else panic("every stage has the same symbols"))
 }
 
+fn Draft.into_problem(take self) -> Problem {
+  var stages = List<Stage>()
+  stages.reserve(@stages.size)
+  for stage in take @stages { stages.push(Stage(stage.rules, stage.sources, stage.places)) }
+  Problem { last_order: @latest_order.into_list(), stages, formula: @formula }
+}
+
 // Reads what follows `then`.
-fn read_order(edit scanner: scan.Scanner, previous: Set<Text>) -> Set<Text> {
+fn read_next_order(edit scanner: scan.Scanner, previous: Order) -> Order {
   if scanner.skip_to_token() is none { return previous }
   if not scanner.eat_keyword("symbols", name_bytes) {
     fail scanner.error("expected `symbols` or the end of the line")
   }
 
-  order = read_symbols(edit scanner, name => previous.has(name))
-  for name in previous {
-    if not order.has(name) { fail scanner.error("`{name}` is missing from the new order") }
+  order = read_order(edit scanner, name => previous.has(name))
+  if order.size < previous.size {
+    missing = previous.keys().filter(name => not order.has(name))
+    fail scanner.error("`{missing[0]}` is missing from the new order")
   }
 
   order
 }
 
-fn read_symbols(edit scanner: scan.Scanner, is_allowed: fn(Str) -> Bool) -> Set<Text> {
-  var symbols = Set<Text>()
-  while scanner.skip_to_token() is not none or symbols.is_empty() {
+fn read_order(edit scanner: scan.Scanner, is_allowed: fn(Str) -> Bool) -> Order {
+  var order: Order = Set()
+  while scanner.skip_to_token() is not none or order.is_empty() {
     start = scanner.offset()
     name = read_name(edit scanner)
     if not is_allowed(name) { fail scanner.error_at(start, "`{name}` isn't in `symbols`") }
-    if not symbols.add(name) { fail scanner.error_at(start, "`{name}` is listed twice") }
+    if not order.add(name) { fail scanner.error_at(start, "`{name}` is listed twice") }
   }
 
-  symbols
+  order
 }
 
-fn read_rule(edit scanner: scan.Scanner, symbols: Set<Text>) -> Rule {
-  pattern = read_monomial(edit scanner, symbols)
+fn read_rule(edit scanner: scan.Scanner, order: Order) -> Rule {
+  pattern = read_monomial(edit scanner, order)
   if not scanner.eat_token("->") { fail scanner.error("expected `->`") }
   _ = scanner.skip_to_token()
   start = scanner.offset()
-  replacement = read_sum(edit scanner, symbols).filter(term => not term.coefficient.is_zero())
+  replacement = read_sum(edit scanner, order).filter(term => not term.coefficient.is_zero())
   if replacement.first_where(term => term.monomial >= pattern) is some(term) {
-    harder = monomial_text(term.monomial, symbols.keys())
+    harder = monomial_text(term.monomial, order.keys())
     fail scanner.error_at(
       start,
       "`{harder}` isn't simpler than the pattern, with the symbols in the order that they're listed",
@@ -121,7 +134,7 @@ fn read_rule(edit scanner: scan.Scanner, symbols: Set<Text>) -> Rule {
 }
 
 // Reads to the end of the line.
-fn read_sum(edit scanner: scan.Scanner, symbols: Set<Text>) -> List<Term> {
+fn read_sum(edit scanner: scan.Scanner, order: Order) -> List<Term> {
   var sum = List<Term>()
   while scanner.skip_to_token() is not none or sum.is_empty() {
     is_negative = scanner.eat("-")
@@ -129,7 +142,7 @@ fn read_sum(edit scanner: scan.Scanner, symbols: Set<Text>) -> List<Term> {
       fail scanner.error("expected `+`, `-` or the end of the line")
     }
 
-    var term = read_term(edit scanner, symbols)
+    var term = read_term(edit scanner, order)
     if is_negative { term.coefficient = term.coefficient.neg() }
     sum.push(term)
   }
@@ -137,34 +150,34 @@ fn read_sum(edit scanner: scan.Scanner, symbols: Set<Text>) -> List<Term> {
   sum
 }
 
-fn read_term(edit scanner: scan.Scanner, symbols: Set<Text>) -> Term {
+fn read_term(edit scanner: scan.Scanner, order: Order) -> Term {
   number = scanner.eat_word(digits)
   if number.is_empty() {
     if not is_at_name(edit scanner) { fail scanner.error("expected a term") }
     return Term {
       coefficient: big.Integer.from_int(1),
-      monomial: read_monomial(edit scanner, symbols),
+      monomial: read_monomial(edit scanner, order),
     }
   }
 
   coefficient = big.Integer.parse_decimal(number, number.size) else panic("it's all digits")
   monomial: Monomial = if has_another_factor(edit scanner) {
-    read_monomial(edit scanner, symbols)
+    read_monomial(edit scanner, order)
   } else {
-    List.filled(symbols.size, Power(0))
+    List.filled(order.size, Power(0))
   }
 
   Term { coefficient, monomial }
 }
 
 // Reads one factor or more, such as `a^2 b` or `a*a*b`.
-fn read_monomial(edit scanner: scan.Scanner, symbols: Set<Text>) -> Monomial {
-  var powers = List.filled(symbols.size, Power(0))
+fn read_monomial(edit scanner: scan.Scanner, order: Order) -> Monomial {
+  var powers = List.filled(order.size, Power(0))
   loop {
     _ = scanner.skip_to_token()
     start = scanner.offset()
     name = read_name(edit scanner)
-    symbol = symbols.position(name) else fail scanner.error_at(start, "`{name}` isn't in `symbols`")
+    symbol = order.position(name) else fail scanner.error_at(start, "`{name}` isn't in `symbols`")
     power = if scanner.eat_token("^") { read_power(edit scanner) } else { 1 }
     powers[symbol] =
       powers[symbol].checked_add(power) else fail scanner.error_at(start, "the power is too large")
@@ -194,11 +207,11 @@ fn has_another_factor(edit scanner: scan.Scanner) -> Bool {
 }
 
 // Writes a monomial as `parse` reads it, such as `a^2 b`, or `1` if it has no symbols.
-pub fn monomial_text(monomial: Monomial, symbols: [Text]) -> Text {
+pub fn monomial_text(monomial: Monomial, order: [Text]) -> Text {
   var factors = List<Text>()
   for symbol, power in monomial {
-    if power == 1 { factors.push(symbols[symbol]) }
-    if power > 1 { factors.push("{symbols[symbol]}^{power}") }
+    if power == 1 { factors.push(order[symbol]) }
+    if power > 1 { factors.push("{order[symbol]}^{power}") }
   }
 
   if factors.is_empty() { "1" } else { factors.join(" ") }

@@ -12,7 +12,7 @@ const sample = """
 
 test "every part of the format is read" {
   expect parse(sample) == Problem {
-    symbols: ["a", "b2"],
+    last_order: ["a", "b2"],
     stages: [
       Stage(
         rules: [
@@ -79,7 +79,7 @@ test "a rule belongs to its own stage, and every formula to the first" {
 
 test "a new order holds for the rules from there on, and never for a formula" {
   given = parse("symbols a b c\nthen symbols c a b\nthen\nrule c -> a\nformula a b^2 c^3")
-  expect given.symbols == ["c", "a", "b"] and given.formula == [term(1, [1, 2, 3])]
+  expect given.last_order == ["c", "a", "b"] and given.formula == [term(1, [1, 2, 3])]
   expect given.stages[1] == Stage(rules: [], sources: [2, 0, 1], places: [1, 2, 0])
   expect given.stages[2]
     == Stage(

@@ -29,7 +29,7 @@ pub fn Report.list_rounds(edit self, simulation: Simulation, print: fn(Str)) {
 
 // Prints the rest, once the run is over. Coefficients are shown only after an announcement, since
 // until then they could still change.
-pub fn Report.finish(edit self, simulation: Simulation, symbols: [Text], print: fn(Str)) {
+pub fn Report.finish(edit self, simulation: Simulation, order: [Text], print: fn(Str)) {
   claim if not simulation.cluster.workers[0].has_announced() { coefficients never called }
 
   @list_rounds(simulation, print)
@@ -37,7 +37,7 @@ pub fn Report.finish(edit self, simulation: Simulation, symbols: [Text], print: 
   if leader.announcement is some(announced) {
     title = heading(leader.round(), leader.started_at, announced.tick)
     print("{title}: {@finished(announced.token)}\n\n")
-    print(coefficients(simulation.cluster.settled(), symbols))
+    print(coefficients(simulation.cluster.settled(), order))
   } else {
     title = "Round {leader.round()}, from tick {leader.started_at}"
     stage = @stage_suffix(", in ", simulation.cluster.workers[0].stage)
@@ -121,14 +121,14 @@ fn whereabouts(place: Whereabouts) -> Text {
   }
 }
 
-fn coefficients(answer: [Term], symbols: [Text]) -> Text {
+fn coefficients(answer: [Term], order: [Text]) -> Text {
   if answer.is_empty() { return "Final coefficients: none, since the formula is 0\n" }
 
   numbers = answer.map(term => "{term.coefficient}")
   width = numbers.map(number => number.size).max() else panic("there's a term")
   var text = "Final coefficients:\n"
   for at, term in answer {
-    text.add("  {numbers[at].pad_start(width)}  {problem.monomial_text(term.monomial, symbols)}\n")
+    text.add("  {numbers[at].pad_start(width)}  {problem.monomial_text(term.monomial, order)}\n")
   }
 
   text

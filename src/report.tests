@@ -54,7 +54,7 @@ fn checked_run(given: problem.Problem, conditions: Conditions, edit rng: random.
   expect tallies == account.tallies
 
   seen = account.lines
-  report = watched.whole(simulation, given.symbols)
+  report = watched.whole(simulation, given.last_order)
   expect report.cut_text("\n\n").0 == seen.join("\n")
   expect not seen.any(line => line.contains("was lost") and line.contains("came back"))
 
@@ -64,13 +64,13 @@ fn checked_run(given: problem.Problem, conditions: Conditions, edit rng: random.
   pause = rng.below(simulation.now)
   expect unwatched.run(pause, so_far => printed.note_final_lines(so_far)) == :out_of_ticks(pause)
   expect unwatched.now == pause
-  stopped = printed.whole(unwatched, given.symbols)
+  stopped = printed.whole(unwatched, given.last_order)
   stages = given.stages.size
   stage = if stages > 1 { ", in stage {stopped.count("finished") + 1} of {stages}" } else { "" }
   expect stopped.contains("the run was stopped first{stage}\n\nNetwork: ")
 
   expect unwatched.run(on_lines_final: so_far => printed.note_final_lines(so_far)) == :announced
-  expect printed.whole(unwatched, given.symbols) == report and unwatched.now == simulation.now
+  expect printed.whole(unwatched, given.last_order) == report and unwatched.now == simulation.now
   seen
 }
 
@@ -209,7 +209,9 @@ test "a replaced token's return is dated by its arrival, even if worker 0 is bus
   var simulation = Simulation(given, Conditions { workers: 10, timeout: 9 })
   var printed = Transcript(given)
   expect simulation.run(on_lines_final: so_far => printed.note_final_lines(so_far)) == :announced
-  expect printed.whole(simulation, given.symbols).lines()[0].contains("; it came back at tick 10 ")
+  expect printed.whole(simulation, given.last_order)
+    .lines()[0]
+    .contains("; it came back at tick 10 ")
 }
 
 test "busy workers are named only if there's no other doubt" {

@@ -89,7 +89,8 @@ test "under any faults, stages give the answer of running each alone, and no ter
   names: List<Text> = ["a", "b", "c"]
   for member in simulation.cluster.workers {
     for part in member.settled.terms() {
-      powers = names.map(name => part.monomial[given.symbols.find(name) else panic("it's listed")])
+      powers =
+        names.map(name => part.monomial[given.last_order.find(name) else panic("it's listed")])
       expect rewriting.owner(powers, [0, 1, 2], faults.workers) == member.id
     }
   }
