@@ -97,8 +97,14 @@ pub fn Tracker.note_end_of_tick(edit self, cluster: Cluster, conditions: Conditi
   }
 }
 
-// Where the current round's token is, once this tick's packets have arrived.
-pub fn Tracker.find_token(self, cluster: Cluster, conditions: Conditions, now: Int) -> Whereabouts {
+// Where the current round's token is, once this tick's packets have arrived. It's asked in every
+// tick, and is inline because a call would add 3% to the simplest ones.
+pub inline fn Tracker.find_token(
+  self,
+  cluster: Cluster,
+  conditions: Conditions,
+  now: Int,
+) -> Whereabouts {
   round = cluster.leader().round()
   next_stop = cluster.workers.find_last_where(member => member.station.last_round < round)
     else panic("the round hasn't passed the leader")
