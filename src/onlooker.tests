@@ -303,7 +303,7 @@ fn Onlooker.line(self, round: Int) -> Text {
 }
 
 // Where the token ended, and where it spent the most ticks if that's more.
-fn story(places: [Text]) -> Text {
+fn travels(places: [Text]) -> Text {
   var ticks = Map<Text, Int>()
   for place in places { ticks.increment(place) }
 
@@ -318,7 +318,7 @@ fn story(places: [Text]) -> Text {
 
 fn Onlooker.outcome(self, round: Int) -> Text {
   if @laps[round - 1].is_timed_out {
-    place = story(@laps[round - 1].places)
+    place = travels(@laps[round - 1].places)
     is_stamped = @visits.has((0, round))
     expect not is_stamped or @returns.has(round)
     home = @returns.get(round) else return "timed out: the token {place}"

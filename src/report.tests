@@ -3,7 +3,6 @@ import ./conditions { Conditions }
 import ./helpers { one_busy_worker, random_conditions }
 import ./model
 import ./onlooker { Tally }
-import ./simulation
 
 // All that has been printed. Only a round that timed out may be printed after the tick that ends
 // it.
@@ -26,9 +25,9 @@ fn Transcript.note_final_lines(edit self, simulation: Simulation) {
 }
 
 // The whole report, if the run goes no further.
-fn Transcript.whole(self, simulation: Simulation, symbols: [Text]) -> Text {
+fn Transcript.whole(self, simulation: Simulation, order: [Text]) -> Text {
   var report = copy @report, rest = ""
-  report.finish(simulation, symbols, piece => rest.add(piece))
+  report.finish(simulation, order, piece => rest.add(piece))
   expect all_but_last_timed_out(rest.cut_text("\n\n").0.lines())
   @text + rest
 }
