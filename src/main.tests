@@ -5,12 +5,18 @@ import server/scenarios { CommandResult, run_command }
 // No rule rewrites it and no term is sent, so only the token has anything to do.
 pub const constant = "symbols a\nformula 7"
 
+const cube: [u8] = embed "../examples/cube.txt"
 const spin: [u8] = embed "../examples/spin.txt"
 const stages: [u8] = embed "../examples/stages.txt"
 const not_utf8: [u8] = [0xff]
 
 pub fn with_tool(scene: fn()) {
-  files: [(Str, [u8])] = [("spin.txt", spin), ("stages.txt", stages), ("latin.txt", not_utf8)]
+  files: [(Str, [u8])] = [
+    ("cube.txt", cube),
+    ("spin.txt", spin),
+    ("stages.txt", stages),
+    ("latin.txt", not_utf8),
+  ]
   scenarios.run(main, autostart: false, files: files, scene)
 }
 

@@ -15,6 +15,24 @@ const spin_answer = """
      -2  1
   """
 
+test "a small problem takes three rounds to finish" with scenarios {
+  expected = """
+    Round 1, ticks 0-14: inconclusive: counted 9 terms sent but 8 received; workers 0, 1, 2, 3 were woken since the start
+    Round 2, ticks 14-24: inconclusive: worker 3 was woken since round 1
+    Round 3, ticks 24-33: finished: 12 terms sent and received, and nobody was woken
+
+    Final coefficients:
+      1  b^3
+      3  b^2
+      3  b
+      1  1
+
+    Network: 48 packets sent, 0 duplicated, 0 lost; 0 repeated terms ignored
+
+    """
+  expect_run("cube.txt", "", finished(expected))
+}
+
 test "a run with faults explains each round, and then prints the coefficients" with scenarios {
   expected = """
     Round 1, ticks 0-15: inconclusive: counted 16 terms sent but 10 received; workers 0, 1 were woken since the start
