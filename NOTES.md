@@ -47,8 +47,8 @@
   token reached first, before any "it came back".
 - A replaced token "came back" at the tick when it first got home, unless a newer one had overtaken it
   by then, as the token that ends its stage has. It's "looking conclusive" only if worker 0 goes on to
-  add its own counts and finds no doubt, and a busy worker is one. Later rounds may look back to a
-  replaced token that has worker 0's counts.
+  add its own counts and finds no doubt, so never if a busy worker passed it on. Later rounds may
+  look back to a replaced token once worker 0 has added its counts.
 
 ### The report
 - Terms are printed from the hardest to the simplest, and those whose coefficient is 0 are left out.
